@@ -1,0 +1,84 @@
+// A range coder. Each symbol is given as its share of `total`, and takes log2(total / share) bits.
+//
+// The coder keeps a 64-bit window on one long number, and moves the window 32 bits at a time, so
+// most symbols touch no bytes at all.
+
+pub const total_bits = 15
+pub const total = 1 << total_bits
+
+const min_range = u64(1) << 32
+
+// A place in 0..total.
+pub type Point = Int where 0 <= it < total
+
+// The part of 0..total that stands for one symbol.
+pub data Share { start: Int, end: Int } where 0 <= start < end <= total
+
+// The coded bytes aren't any that an Encoder writes.
+pub data Corrupt {}
+
+pub type Encoder { low: u64 = 0, range: u64 = u64.max_value(), output: List<u8> = [] }
+
+pub fn Encoder.new() -> Encoder { Encoder {} }
+
+pub inline fn Encoder.put(edit self, share: Share) {
+  unit = @range >> total_bits
+  offset = unit * u64(share.start)
+  @low = @low +% offset
+  if @low < offset { carry(edit @output) }
+
+  @range = unit * u64(share.end - share.start)
+  if @range < min_range {
+    @output.put_be32(u32(@low >> 32))
+    @low = @low <<% 32
+    @range <<= 32
+  }
+}
+
+// Adds one to the number that has been written so far.
+fn carry(edit output: [u8]) {
+  for at in reverse 0..output.size {
+    output[at] = output[at] +% 1
+    if output[at] != 0 { return }
+  }
+
+  panic("the range never reaches past the one that the coder started with")
+}
+
+// Returns the coded bytes, and starts again.
+pub fn Encoder.finish(edit self) -> List<u8> {
+  @output.put_be64(@low)
+  replace(edit self, Encoder {}).output
+}
+
+// `code` is how far the coded number is above the low end of the range.
+pub type Decoder { input: List<u8>, at: Size, code: u64, range: u64 }
+
+pub fn Decoder.new(take input: List<u8>) -> Decoder {
+  code = input.be64(0) else fail Corrupt {}
+  Decoder { input, at: 8, code, range: u64.max_value() }
+}
+
+// Returns a point in the next symbol's share. Find that share, and pass it to `consume`.
+pub inline fn Decoder.peek(self) -> Point {
+  point = @code / (@range >> total_bits)
+  if point >= total { fail Corrupt {} }
+  Int(point)
+}
+
+pub inline fn Decoder.consume(edit self, share: Share) {
+  unit = @range >> total_bits
+  @code -= unit * u64(share.start)
+  @range = unit * u64(share.end - share.start)
+  if @range < min_range {
+    word = @input.be32(@at) else fail Corrupt {}
+    @at += 4
+    @code = (@code << 32) | u64(word)
+    @range <<= 32
+  }
+}
+
+// Fails unless the input ends here, exactly as an Encoder would have ended it.
+pub fn Decoder.finish(self) {
+  if @at != @input.size or @code != 0 { fail Corrupt {} }
+}
