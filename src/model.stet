@@ -1,0 +1,171 @@
+// All that the coder has learned, as tables of odds. A Writer and a Reader that start with the
+// same Model, and see the same symbols, learn the same things.
+import ./odds { Odds, Symbol }
+import ./range_coder { Corrupt, Decoder, Encoder, Share, total }
+
+// A run of odds in the model, one for each context. `id` names its line in the Writer's accounts.
+pub type Table { pub readonly id: Size, first: Size, size: Size }
+
+// Odds for contexts that are too many to list, found by a hash. A new one pushes an old one out.
+pub type Pool { first: Size, bits: PoolBits }
+
+type PoolBits = Int where 1 <= it <= 24
+
+// In a pool, `tag` has more bits of the hash, to tell whose odds these are. It's 0 at first.
+type Cell { odds: Odds, tag: u16 = 0 }
+
+pub type Model { cells: List<Cell>, tables: Size }
+
+pub fn Model.new() -> Model { Model { cells: [], tables: 0 } }
+
+// Adds a table whose odds start by expecting the first `symbols` symbols.
+pub fn Model.add_table(edit self, contexts: Size, symbols: Int = 16) -> Table {
+  table = Table { id: @tables, first: @cells.size, size: contexts }
+  @cells.grow_by(contexts, Cell { odds: Odds.even(symbols) })
+  @tables += 1
+  table
+}
+
+pub fn Model.add_pool(edit self, bits: PoolBits) -> Pool {
+  pool = Pool { first: @cells.size, bits }
+  @cells.grow_by(1 << bits, Cell { odds: Odds.even(16) })
+  pool
+}
+
+inline fn Table.cell_for(self, context: Int) -> Int {
+  require 0 <= context < @size
+
+  @first + context
+}
+
+// A context in a pool.
+pub type Key { at: Int, tag: u16 }
+
+pub inline fn Pool.key(self, table: Table, context: u64) -> Key {
+  hash = (context +% u64(table.id) *% 0xD6E8_FEB8_6659_FD93) *% 0x9E37_79B9_7F4A_7C15
+  Key { at: @first + Int(hash >> (64 - @bits)), tag: u16.wrap(hash >> 24) | 1 }
+}
+
+// Gives the key's cell to it, starting from the broader odds in the cell `parent`.
+inline fn Model.inherit(edit self, key: Key, parent: Int) {
+  @cells[key.at] = Cell { odds: @cells[parent].odds.renewed(), tag: key.tag }
+}
+
+// The bits that a symbol takes, by the size of its share.
+const prices: List<F32> = List.filled_by(total + 1, size => F32((F64(total) / F64(size)).log2()))
+
+// `spent` has the bits that each table's symbols have taken.
+pub type Writer { model: Model, encoder: Encoder, spent: List<F64> }
+
+pub fn Writer.new(take model: Model) -> Writer {
+  Writer { spent: List.filled(model.tables, 0.0), model, encoder: Encoder() }
+}
+
+pub inline fn Writer.put(edit self, table: Table, context: Int, symbol: Symbol) {
+  @put_in(table.cell_for(context), table, symbol)
+}
+
+// Codes a symbol by the key's odds. The table's context stands in for a key that's new, and so it
+// learns only from young keys.
+pub inline fn Writer.put_keyed(edit self, key: Key, table: Table, context: Int, symbol: Symbol) {
+  parent = table.cell_for(context)
+  if @model.cells[key.at].tag != key.tag { @model.inherit(key, parent) }
+  if @model.cells[key.at].odds.is_young() { @model.cells[parent].odds.learn(symbol) }
+  @put_in(key.at, table, symbol)
+}
+
+inline fn Writer.put_in(edit self, cell: Int, table: Table, symbol: Symbol) {
+  edit odds = @model.cells[cell].odds
+  share = odds.share(symbol)
+  odds.learn(symbol)
+  @encoder.put(share)
+  @spent[table.id] += F64(prices[share.end - share.start])
+}
+
+// Writes bytes with no model, at exactly 8 bits each.
+pub fn Writer.put_plain(edit self, bytes: [u8]) {
+  for byte in bytes { @encoder.put(plain_share(byte)) }
+}
+
+const plain_share_size = total / 256
+
+fn plain_share(byte: u8) -> Share {
+  Share { start: Int(byte) * plain_share_size, end: (Int(byte) + 1) * plain_share_size }
+}
+
+pub fn Writer.bits_spent(self, table: Table) -> F64 { @spent[table.id] }
+
+// Returns the bytes for the symbols since the last block. What was learned is kept.
+pub fn Writer.finish_block(edit self) -> List<u8> { @encoder.finish() }
+
+pub type Reader { model: Model, decoder: Decoder }
+
+pub fn Reader.new(take model: Model) -> Reader { Reader { model, decoder: Decoder.empty() } }
+
+pub fn Reader.start_block(edit self, take coded: List<u8>) { @decoder = Decoder(coded) }
+
+pub inline fn Reader.get(edit self, table: Table, context: Int) -> Symbol fails Corrupt {
+  @get_in(table.cell_for(context))
+}
+
+pub inline fn Reader.get_keyed(edit self, key: Key, table: Table, context: Int) -> Symbol {
+  parent = table.cell_for(context)
+  if @model.cells[key.at].tag != key.tag { @model.inherit(key, parent) }
+  is_young = @model.cells[key.at].odds.is_young()
+  symbol = @get_in(key.at)
+  if is_young { @model.cells[parent].odds.learn(symbol) }
+  symbol
+}
+
+inline fn Reader.get_in(edit self, cell: Int) -> Symbol {
+  edit odds = @model.cells[cell].odds
+  symbol = odds.symbol_at(@decoder.peek())
+  @decoder.consume(odds.share(symbol))
+  odds.learn(symbol)
+  symbol
+}
+
+pub fn Reader.get_plain(edit self, edit bytes: [u8]) {
+  for edit byte in bytes {
+    byte = u8(@decoder.peek() / plain_share_size)
+    @decoder.consume(plain_share(byte))
+  }
+}
+
+pub fn Reader.finish_block(self) { @decoder.finish() }
+
+// Codes whole numbers below a limit, a nibble at a time, and learns how often each one comes.
+pub type Tree { pub readonly table: Table, limit: Size, nibbles: Int }
+
+pub fn Model.add_tree(edit self, limit: Size) -> Tree {
+  var nibbles = 1, nodes = 1
+  while 1 << (4 * nibbles) < limit {
+    nodes = 16 * nodes + 1
+    nibbles += 1
+  }
+
+  Tree { table: @add_table(nodes), limit, nibbles }
+}
+
+pub inline fn Tree.write(self, edit writer: Writer, number: Int) {
+  require 0 <= number < @limit
+
+  var node = 0
+  for place in reverse 0..@nibbles {
+    nibble = (number >> (4 * place)) & 15
+    writer.put(@table, node, nibble)
+    node = 16 * node + 1 + nibble
+  }
+}
+
+pub inline fn Tree.read(self, edit reader: Reader) -> Size {
+  var node = 0, number = 0
+  for _ in 0..@nibbles {
+    nibble = reader.get(@table, node)
+    node = 16 * node + 1 + nibble
+    number = 16 * number + nibble
+  }
+
+  if number >= @limit { fail Corrupt {} }
+  number
+}
