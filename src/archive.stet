@@ -1,0 +1,101 @@
+// The archive's format. It's `magic`, and then frames:
+//
+//   4 bytes   how many bytes of records the frame stands for
+//   4 bytes   the size of its payload
+//   4 bytes   the CRC-32 of the layouts' text and all of the records up to the frame's end
+//   4 bytes   the CRC-32 of those 12 bytes, so that a size is checked before it's used
+//   the rest  its payload
+//
+// Numbers are big-endian. The first frame's payload is the layouts' text. Each later one's is a
+// block of coded records, which depends on those before it. An empty frame ends the archive.
+import crc { crc32 }
+import ./layouts { Schema }
+import ./records { Compressor, Expander }
+
+// The last byte is the format's version. Any change to what a model learns needs a new one.
+const magic = [u8('O'), 'V', 'L', 'D', 1]
+
+const frame_head_size = 16
+const max_block_size = 1 << 18
+
+pub table Damage | message: Str {
+  not_an_archive | "this isn't an archive, or it's from another version"
+  cut_short      | "the archive is cut short"
+  corrupt        | "the archive is damaged"
+  trailing_bytes | "there's more data after the end of the archive"
+}
+
+data Frame { size: Size, checksum: u32, payload: List<u8> }
+
+fn Frame.bytes(self) -> List<u8> {
+  var bytes = List<u8>()
+  bytes.put_be32(u32(@size))
+  bytes.put_be32(u32(@payload.size))
+  bytes.put_be32(@checksum)
+  bytes.put_be32(crc32(0, bytes))
+  bytes.extend(@payload)
+  bytes
+}
+
+fn read_frame<E>(read: fn(Size) -> List<u8> fails E) -> Frame fails E | Damage {
+  head = read(frame_head_size)
+  if head.size < frame_head_size { fail Damage.cut_short }
+  if head.load_be32(12) != crc32(0, head[..12]) { fail Damage.corrupt }
+
+  (size, payload_size) = (head.load_be32(0), head.load_be32(4))
+  if size > max_block_size { fail Damage.corrupt }
+  payload = read(payload_size)
+  if payload.size < payload_size { fail Damage.cut_short }
+  Frame { size, checksum: head.load_be32(8), payload }
+}
+
+// `read(n)` returns the next n bytes of the input, or fewer at its end.
+pub fn compress<E>(
+  layouts_text: Str,
+  read: fn(Size) -> List<u8> fails E,
+  write: fn([u8]) fails E,
+  block_limit: Size = max_block_size,
+) fails E | layouts.Mistake {
+  var compressor = Compressor(layouts.parse(layouts_text))
+  text = layouts.squeezed(layouts_text)
+  var checksum = crc32(0, text)
+  write(magic)
+  write(Frame { size: 0, checksum, payload: text.into_bytes() }.bytes())
+
+  block_size = block_limit - block_limit % compressor.schema.record_size
+  loop {
+    block = read(block_size)
+    if block.is_empty() { break }
+    checksum = crc32(checksum, block)
+    write(Frame { size: block.size, checksum, payload: compressor.compress(block) }.bytes())
+  }
+
+  write(Frame { size: 0, checksum, payload: [] }.bytes())
+}
+
+// Writes each block only after its checksum has matched.
+pub fn expand<E>(read: fn(Size) -> List<u8> fails E, write: fn([u8]) fails E) fails E | Damage {
+  if read(magic.size) != magic { fail Damage.not_an_archive }
+  first = read_frame(read)
+  var expander = Expander(schema_in(first)), checksum = first.checksum
+  loop {
+    Frame { size, checksum: expected, payload } = read_frame(read)
+    if size == 0 {
+      if expected != checksum or not payload.is_empty() { fail Damage.corrupt }
+      break
+    }
+
+    block = expander.expand(payload, size) catch _ { fail Damage.corrupt }
+    checksum = crc32(checksum, block)
+    if checksum != expected { fail Damage.corrupt }
+    write(block)
+  }
+
+  if not read(1).is_empty() { fail Damage.trailing_bytes }
+}
+
+fn schema_in(frame: Frame) -> Schema fails Damage {
+  if frame.size != 0 or frame.checksum != crc32(0, frame.payload) { fail :corrupt }
+  text = frame.payload.utf8() else fail :corrupt
+  layouts.parse(text) catch _ { fail :corrupt }
+}
