@@ -60,7 +60,9 @@ pub fn Decoder.new(take input: List<u8>) -> Decoder {
 }
 
 // Returns a decoder that has finished, as it would have for no symbols.
-pub fn Decoder.empty() -> Decoder { Decoder { input: [], at: 0, code: 0, range: u64.max_value() } }
+pub fn Decoder.empty() -> Decoder {
+  Decoder { input: [], at: 0, code: 0, range: u64.max_value() }
+}
 
 // Returns a point in the next symbol's share. Find that share, and pass it to `consume`.
 pub inline fn Decoder.peek(self) -> Point {

@@ -15,7 +15,9 @@ pub fn Compressor.compress(edit self, block: [u8]) -> List<u8> {
 
 pub type Expander { pub readonly schema: Schema, reader: Reader }
 
-pub fn Expander.new(take schema: Schema) -> Expander { Expander { schema, reader: Reader(Model()) } }
+pub fn Expander.new(take schema: Schema) -> Expander {
+  Expander { schema, reader: Reader(Model()) }
+}
 
 pub fn Expander.expand(edit self, take coded: List<u8>, size: Size) -> List<u8> {
   var block = List.filled(size, u8(0))
