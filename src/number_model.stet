@@ -1,0 +1,180 @@
+// Codes a numeric field as a number: its sign, how many digits it has, and those digits. Numbers
+// that drift, as sorted keys do, are coded by their step from the last one.
+import ./byte_models { EchoModel }
+import ./layouts { Charset, Storage }
+import ./model { Model, Reader, Table, Writer }
+import ./numbers { Nibble, Number, Value }
+import ./padding { PaddingModel, padding_of }
+import ./range_coder { Corrupt }
+
+type DigitCount = Int where 0 <= it <= numbers.max_digits
+
+const powers_of_ten: List<Int> = List.filled_by(numbers.max_digits + 1, place => 10.pow(place))
+
+// Returns 0 for 0.
+inline fn digit_count(value: Value) -> DigitCount {
+  at_least = (u64(value).bit_width() * 1233) >> 12  // 1233 / 4096 is just under log10(2).
+  at_least + Int(value >= powers_of_ten[at_least])
+}
+
+// A model of whole numbers, without their leading zeros.
+type Magnitudes { max_count: DigitCount, counts: Table, digits: Table }
+
+// A place has a context for a number's first digit, ten for its second and ten for any later one.
+const contexts_per_place = 21
+
+fn Magnitudes.new(edit model: Model, max_count: DigitCount) -> Magnitudes {
+  Magnitudes {
+    max_count,
+    counts: model.add_table(1, max_count + 1),
+    digits: model.add_table(max_count * contexts_per_place, 10),
+  }
+}
+
+inline fn context_after(digit: Int, is_first: Bool) -> Int {
+  digit + if is_first { 1 } else { 11 }
+}
+
+simd fn Magnitudes.write(self, edit writer: Writer, value: Value) {
+  count = digit_count(value)
+  writer.put(@counts, 0, count)
+
+  var digits = [u8(0); numbers.max_digits], left = u64(value), context = 0
+  for place in 0..count {
+    digits[place] = u8(left % 10)
+    left /= 10
+  }
+
+  for place in reverse 0..count {
+    writer.put(@digits, place * contexts_per_place + context, digits[place])
+    context = context_after(digits[place], context == 0)
+  }
+}
+
+simd fn Magnitudes.read(self, edit reader: Reader) -> Value {
+  count = reader.get(@counts, 0)
+  if count > @max_count { fail Corrupt {} }
+
+  var value = 0, context = 0
+  for place in reverse 0..count {
+    digit = reader.get(@digits, place * contexts_per_place + context)
+    if digit > 9 { fail Corrupt {} }
+    value = 10 * value + digit
+    context = context_after(digit, context == 0)
+  }
+
+  value
+}
+
+// Tells whether values drift: whether one is much nearer to the last than to one from long ago.
+// `near` and `far` are running averages of the bits in those two distances, in 256ths.
+type Trend { last: Value = 0, anchor: Value = 0, age: u8 = 0, near: Int = 0, far: Int = 0 }
+
+inline fn Trend.add(edit self, value: Value) {
+  @near += (256 * u64((value - @last).abs()).bit_width() - @near) >> 5
+  @far += (256 * u64((value - @anchor).abs()).bit_width() - @far) >> 5
+  @last = value
+  if @age == 0 { @anchor = value }
+  @age = @age +% 1
+}
+
+fn Trend.is_drifting(self) -> Bool { @near + 2 * 256 < @far }
+
+type Style = whole | step_up | step_down | blank
+
+pub type NumberModel {
+  storage: Storage,
+  charset: Charset,
+  // A field that's too long for one Number has this many bytes before it, which seldom change.
+  lead_size: Size,
+  styles: Table,
+  blanks: PaddingModel,
+  signs: Table,
+  leads: EchoModel,
+  wholes: Magnitudes,
+  steps: Magnitudes,
+  trend: Trend = Trend {},
+  last_sign: Nibble = 0,
+}
+
+pub fn NumberModel.new(
+  edit model: Model,
+  storage: Storage,
+  charset: Charset,
+  size: Size,
+) -> NumberModel {
+  max_count = min(3 * size, numbers.max_digits)  // No byte holds more than three digits.
+  NumberModel {
+    storage,
+    charset,
+    lead_size: max(size - numbers.number_size_limit(storage), 0),
+    styles: model.add_table(2, Style.all.size),
+    blanks: PaddingModel(edit model, charset, 0),
+    signs: model.add_table(16),
+    leads: EchoModel(edit model),
+    wholes: Magnitudes(edit model, max_count),
+    steps: Magnitudes(edit model, max_count),
+  }
+}
+
+// A numeric field can hold a valid number, or be blank, as one that was never set often is.
+pub inline fn can_hold(storage: Storage, charset: Charset, bytes: [u8]) -> Bool {
+  numbers.is_valid(storage, charset, bytes) or padding_of(bytes, charset).used == 0
+}
+
+// Returns none for a blank field.
+inline fn NumberModel.number_in(self, bytes: [u8]) -> Number? {
+  if not numbers.is_valid(@storage, @charset, bytes) { return none }
+  numbers.parse(@storage, bytes[@lead_size..])
+}
+
+pub fn NumberModel.is_drifting(self) -> Bool { @trend.is_drifting() }
+
+// The field has to be able to hold the bytes. `previous` is what it held last.
+pub simd fn NumberModel.write(self, edit writer: Writer, bytes: [u8], previous: [u8]) {
+  number = @number_in(bytes) else {
+    @write_style(edit writer, :blank)
+    _ = @blanks.write(edit writer, bytes)
+    return
+  }
+
+  if @is_drifting() {
+    step = number.value - @trend.last
+    @write_style(edit writer, if step >= 0 { :step_up } else { :step_down })
+    @steps.write(edit writer, step.abs())
+  } else {
+    @write_style(edit writer, :whole)
+    @wholes.write(edit writer, number.value)
+  }
+
+  writer.put(@signs, @last_sign, number.sign)
+  if @lead_size > 0 { @leads.write(edit writer, bytes[..@lead_size], previous) }
+}
+
+inline fn NumberModel.write_style(self, edit writer: Writer, style: Style) {
+  writer.put(@styles, Int(@is_drifting()), Int(style))
+}
+
+pub simd fn NumberModel.read(self, edit reader: Reader, edit bytes: [u8], previous: [u8]) {
+  style = Style.all.get(reader.get(@styles, Int(@is_drifting()))) else fail Corrupt {}
+  value = match style {
+    :whole => @wholes.read(edit reader)
+    :step_up => Value.of(@trend.last + @steps.read(edit reader)) else fail Corrupt {}
+    :step_down => Value.of(@trend.last - @steps.read(edit reader)) else fail Corrupt {}
+    :blank => {
+      _ = @blanks.read(edit reader, edit bytes)
+      return
+    }
+  }
+
+  number = Number { value, sign: reader.get(@signs, @last_sign) }
+  if not numbers.print(@storage, @charset, number, edit bytes[@lead_size..]) { fail Corrupt {} }
+  if @lead_size > 0 { @leads.read(edit reader, edit bytes[..@lead_size], previous) }
+}
+
+// Call this with each new value, once it has been written or read.
+pub inline fn NumberModel.remember(edit self, bytes: [u8]) {
+  number = @number_in(bytes) else return
+  @trend.add(number.value)
+  @last_sign = number.sign
+}

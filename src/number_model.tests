@@ -1,0 +1,80 @@
+import random
+
+test "digits are counted rightly on both sides of each power of ten and of two" {
+  for edge in powers_of_ten + List.filled_by(50, bit => 1 << bit) {
+    for value in edge - 1..=min(edge + 1, numbers.value_limit - 1) {
+      expect digit_count(value) == if value == 0 { 0 } else { "{value}".size }
+    }
+  }
+}
+
+// Checks that the fields come back, and returns the average of the bits that they took.
+fn bits_each(storage: Storage, fields: [List<u8>]) -> F64 {
+  size = fields[0].size
+  var model = Model()
+  fresh = NumberModel(edit model, storage, :ebcdic, size)
+  var writer = Writer(model), writing = copy fresh, previous = List.filled(size, u8(0))
+  for field in fields {
+    expect can_hold(storage, :ebcdic, field)
+    writing.write(edit writer, field, previous)
+    writing.remember(field)
+    previous = field
+  }
+
+  coded = writer.finish_block()
+  var reader = Reader(model), reading = copy fresh, bytes = List.filled(size, u8(0))
+  reader.start_block(coded)
+  for field in fields {
+    reading.read(edit reader, edit bytes, copy bytes)
+    reading.remember(bytes)
+    expect bytes == field
+  }
+
+  F64(8 * coded.size) / F64(fields.size)
+}
+
+fn printed(storage: Storage, size: Size, value: Value, sign: Nibble = 0xC) -> List<u8> {
+  var bytes = List.filled(size, u8(0))
+  expect numbers.print(storage, :ebcdic, Number { value, sign }, edit bytes)
+  bytes
+}
+
+// Returns valid bytes with any digits and any sign, or now and then a blank.
+fn any_field(edit rng: random.Rng, storage: Storage, size: Size) -> List<u8> {
+  if rng.below(8) == 0 { return List.filled(size, [u8(0), 0x40, 0xFF][rng.below(3)]) }
+  (zeros, sign) = (rng.below(size + 1), rng.between(0xA, 0xF))
+  List.filled_by(size, at => {
+    (a, b) = if at < zeros { (0, 0) } else { (rng.below(10), rng.below(10)) }
+    u8(match storage {
+      :packed => 16 * a + if at == size - 1 { sign } else { b }
+      :zoned => 16 * (if at == size - 1 { sign } else { 0xF }) + b
+      :binary => if at < zeros { 0xFF * (sign % 2) } else { rng.below(256) }
+    })
+  })
+}
+
+test "numbers of every size come back, shuffled or sorted" {
+  (storage, size) = (each(Storage.all), each(1..=18))
+  var rng = random.new(u64(size))
+  fields = List.filled_by(100, _ => any_field(edit rng, storage, size))
+  _ = bits_each(storage, fields + fields.sorted() + fields.sorted().reversed())
+}
+
+test "random numbers cost little more than their digits, however they're stored" {
+  storage = each(Storage.all)
+  var rng = random.new(1)
+  fields = List.filled_by(3000, _ => printed(storage, 6, rng.below(10_000), 0xC))
+  expect 13.2 < bits_each(storage, fields) < 14.0  // Four digits are 13.3 bits.
+}
+
+test "numbers that count up or down cost almost nothing, even across a carry" {
+  step = each(1, -7)
+  fields = List.filled_by(3000, i => printed(:packed, 6, 99_999_000 + step * i))
+  expect bits_each(:packed, fields) < 0.5
+}
+
+test "a field can't hold an invalid digit, or a part that's blank" {
+  expect not can_hold(:packed, :ebcdic, [0x1A, 0x2C])
+  expect not can_hold(:packed, :ebcdic, [0x12, 0x40])
+  expect not can_hold(:zoned, :ebcdic, [0x40, 0xF1])
+}
