@@ -1,0 +1,129 @@
+// Codes one field of each record. A value that has been seen is referred to, and any other is
+// spelled out by the models for the field's kind.
+import ./byte_models { EchoModel, TextModel }
+import ./layouts { Charset, Field }
+import ./model { Model, Pool, Reader, Table, Writer }
+import ./number_model { NumberModel }
+import ./padding { PaddingModel, padding_of }
+import ./range_coder { Corrupt }
+
+// Whether the field can represent what the record has there.
+pub inline fn fits(field: Field, charset: Charset, record: [u8]) -> Bool {
+  bytes = field.bytes_in(record)
+  match field.kind {
+    :text => is_text(bytes[..padding_of(bytes, charset).used], charset)
+    :filler => true
+    :number(storage) => number_model.can_hold(storage, charset, bytes)
+  }
+}
+
+// Text has no control characters. Bytes above 127 pass in ASCII, as they may be Latin-1 or UTF-8.
+inline fn is_text(bytes: [u8], charset: Charset) -> Bool {
+  delete = match charset {
+    :ebcdic => u8(0xFF)
+    :ascii => 0x7F
+  }
+
+  bytes.all(byte => byte >= charset.space and byte != delete)
+}
+
+// How a value is given.
+pub type Form =
+  | repeat  // it's what this field held last
+  | above   // it's what the record before had in these bytes, whatever that one's layout was
+  | spelled
+
+type Speller = text(PaddingModel, TextModel) | filler(PaddingModel, EchoModel) | number(NumberModel)
+
+pub type FieldModel {
+  pub readonly field: Field,
+  forms: Table,
+  speller: Speller,
+  previous: List<u8>,
+  last_form: Form = :spelled,
+}
+
+pub fn FieldModel.new(edit model: Model, field: Field, charset: Charset, pool: Pool) -> FieldModel {
+  forms = model.add_table(2 * Form.all.size, Form.all.size)
+  speller: Speller = match field.kind {
+    :text => :text(PaddingModel(edit model, charset, field.size), TextModel(edit model, pool))
+    :filler => :filler(PaddingModel(edit model, charset, field.size), EchoModel(edit model))
+    :number(storage) => :number(NumberModel(edit model, storage, charset, field.size))
+  }
+
+  FieldModel { field, forms, speller, previous: List.filled(field.size, u8(0)) }
+}
+
+// Fields often change together, so `neighbor` is the form of the field before this one.
+inline fn FieldModel.form_context(self, neighbor: Form) -> Int {
+  2 * Int(@last_form) + Int(neighbor is :repeat)
+}
+
+inline fn FieldModel.form_for(self, bytes: [u8], above: [u8]) -> Form {
+  // Where two forms would do, keeping to one makes it cheaper.
+  if @last_form is :above and bytes == above { return :above }
+  if bytes == @previous { :repeat } else if bytes == above { :above } else { :spelled }
+}
+
+// The field has to fit the record. Pass the result to `remember`, unless this is only a trial.
+pub simd fn FieldModel.write(
+  self,
+  edit writer: Writer,
+  record: [u8],
+  record_above: [u8],
+  neighbor: Form,
+) -> Form {
+  (bytes, above) = (@field.bytes_in(record), @field.bytes_in(record_above))
+  form = @form_for(bytes, above)
+  writer.put(@forms, @form_context(neighbor), Int(form))
+  if form is :spelled {
+    match @speller {
+      :text(padding, text) => text.write(edit writer, bytes[..padding.write(edit writer, bytes)])
+      :filler(padding, echo) => {
+        echo.write(edit writer, bytes[..padding.write(edit writer, bytes)], above)
+      }
+      :number(number) => number.write(edit writer, bytes, @previous)
+    }
+  }
+
+  form
+}
+
+// Fills in the field's part of the record. Pass the result to `remember`.
+pub simd fn FieldModel.read(
+  self,
+  edit reader: Reader,
+  edit record: [u8],
+  record_above: [u8],
+  neighbor: Form,
+) -> Form {
+  edit bytes = record[@field.start..@field.start + @field.size]
+  above = @field.bytes_in(record_above)
+  form = Form.all.get(reader.get(@forms, @form_context(neighbor))) else fail Corrupt {}
+  match form {
+    :repeat => bytes.copy_from(@previous)
+    :above => bytes.copy_from(above)
+    :spelled => match @speller {
+      :text(padding, text) => {
+        used = padding.read(edit reader, edit bytes)
+        text.read(edit reader, edit bytes[..used])
+      }
+      :filler(padding, echo) => {
+        used = padding.read(edit reader, edit bytes)
+        echo.read(edit reader, edit bytes[..used], above)
+      }
+      :number(number) => number.read(edit reader, edit bytes, @previous)
+    }
+  }
+
+  form
+}
+
+pub inline fn FieldModel.remember(edit self, record: [u8], form: Form) {
+  @last_form = form
+  if form is :repeat { return }
+
+  bytes = @field.bytes_in(record)
+  @previous.copy_from(bytes)
+  if edit @speller is :number(number) { number.remember(bytes) }
+}

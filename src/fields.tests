@@ -1,0 +1,60 @@
+import ./layouts { Kind }
+
+fn field_of(kind: Kind, size: Int) -> Field { Field { name: "f", kind, start: 0, size } }
+
+test "text is printable characters, and then any one kind of padding" {
+  text = field_of(:text, 3)
+  expect fits(text, :ebcdic, [0xC1, 0x40, 0x40]) and fits(text, :ebcdic, [0xC1, 0x40, 0x00])
+  expect fits(text, :ebcdic, [0xC1, 0xFF, 0xFF]) and fits(text, :ascii, "aé")
+  expect not fits(text, :ebcdic, [0xC1, 0x00, 0x40]) and not fits(text, :ebcdic, [0xFF, 0xC1, 0xC1])
+  expect not fits(text, :ebcdic, [0xC1, 0x3F, 0xC1]) and not fits(text, :ascii, "a\tb")
+}
+
+test "filler and binary numbers can hold anything" (bytes: [u8; 4], charset: Charset) {
+  expect fits(field_of(:filler, 4), charset, bytes)
+  expect fits(field_of(:number(:binary), 4), charset, bytes)
+}
+
+// Few enough bytes that values often fit, repeat and match the record above.
+table Byte | value: u8 {
+  low      | 0x00
+  digits   | 0x12
+  signed   | 0x3C
+  space    | 0x40
+  letter   | 0xC1
+  zoned    | 0xF7
+  high     | 0xFF
+}
+
+// Checks that the values come back, and returns their forms. Each has the record above it.
+fn forms_of(field: Field, rows: [(List<u8>, List<u8>)]) -> List<Form> {
+  var model = Model()
+  pool = model.add_pool(4)
+  fresh = FieldModel(edit model, field, :ebcdic, pool)
+  var writer = Writer(model), writing = copy fresh, forms = List<Form>()
+  for (record, above) in rows {
+    form = writing.write(edit writer, record, above, :repeat)
+    writing.remember(record, form)
+    forms.push(form)
+  }
+
+  var reader = Reader(model), reading = copy fresh, bytes = List.filled(field.size, u8(1))
+  reader.start_block(writer.finish_block())
+  for (record, above) in rows {
+    reading.remember(record, reading.read(edit reader, edit bytes, above, :repeat))
+    expect bytes == record
+  }
+
+  forms
+}
+
+test "any values that fit come back" (kind: Kind, pairs: List<([Byte; 2], [Byte; 2])>) {
+  field = field_of(kind, 2)
+  rows = pairs.map(((a, b)) => (a.map(byte => byte.value), b.map(byte => byte.value)))
+  _ = forms_of(field, rows.filter(row => fits(field, :ebcdic, row.0)))
+}
+
+test "a value is spelled out only if it isn't the last one or the one above" {
+  rows: List<(List<u8>, List<u8>)> = [([1], [9]), ([1], [1]), ([2], [2]), ([2], [2]), ([2], [9])]
+  expect forms_of(field_of(:filler, 1), rows) == [:spelled, :repeat, :above, :above, :repeat]
+}
