@@ -1,28 +1,126 @@
 // Codes blocks of records. Only the last block may end with part of a record.
-import ./layouts { Schema }
-import ./model { Model, Reader, Writer }
+//
+// A record is its opening, and then either its plain bytes, or its shared fields, the number of
+// its layout and that layout's fields.
+import ./fields { FieldModel, Form }
+import ./layouts { Charset, Field, Schema }
+import ./model { Model, Reader, Table, Tree, Writer }
+import ./range_coder { Corrupt }
 
-pub type Compressor { pub readonly schema: Schema, writer: Writer }
+// All text fields share 2^16 contexts, which take 2.5 MB.
+const text_pool_bits = 16
+
+type Opening = laid_out | plain
+
+// What a Compressor and an Expander both keep, and keep alike.
+type RecordModel {
+  openings: Table,
+  shared_fields: List<FieldModel>,
+  choice: Tree,
+  layouts: List<List<FieldModel>>,
+  // The record before this one.
+  above: List<u8>,
+}
+
+fn RecordModel.new(edit model: Model, schema: Schema) -> RecordModel {
+  pool = model.add_pool(text_pool_bits)
+  RecordModel {
+    openings: model.add_table(1, Opening.all.size),
+    shared_fields: schema.shared_fields.map(
+      field => FieldModel(edit model, field, schema.charset, pool)
+    ),
+    choice: model.add_tree(schema.layouts.size),
+    layouts: schema.layouts.map(layout => {
+      layout.fields.map(field => FieldModel(edit model, field, schema.charset, pool))
+    }),
+    above: List.filled(schema.record_size, u8(0)),
+  }
+}
+
+fn all_fit(run: [Field], charset: Charset, record: [u8]) -> Bool {
+  run.all(field => fields.fits(field, charset, record))
+}
+
+simd fn write_fields(edit run: [FieldModel], edit writer: Writer, record: [u8], above: [u8]) {
+  var form: Form = :spelled
+  for edit field in run {
+    form = field.write(edit writer, record, above, form)
+    field.remember(record, form)
+  }
+}
+
+simd fn read_fields(edit run: [FieldModel], edit reader: Reader, edit record: [u8], above: [u8]) {
+  var form: Form = :spelled
+  for edit field in run {
+    form = field.read(edit reader, edit record, above, form)
+    field.remember(record, form)
+  }
+}
+
+pub type Compressor { pub readonly schema: Schema, state: RecordModel, writer: Writer }
 
 pub fn Compressor.new(take schema: Schema) -> Compressor {
-  Compressor { schema, writer: Writer(Model()) }
+  var model = Model()
+  state = RecordModel(edit model, schema)
+  Compressor { schema, state, writer: Writer(model) }
 }
 
 pub fn Compressor.compress(edit self, block: [u8]) -> List<u8> {
-  @writer.put_plain(block)
+  whole_size = block.size - block.size % @schema.record_size
+  for record in block[..whole_size].chunks(@schema.record_size) { @write(record, @choose(record)) }
+
+  @writer.put_plain(block[whole_size..])
   @writer.finish_block()
 }
 
-pub type Expander { pub readonly schema: Schema, reader: Reader }
-
-pub fn Expander.new(take schema: Schema) -> Expander {
-  Expander { schema, reader: Reader(Model()) }
+// Returns the record's layout, or none if it fits none.
+fn Compressor.choose(self, record: [u8]) -> Size? {
+  if not all_fit(@schema.shared_fields, @schema.charset, record) { return none }
+  @schema.layouts.find_where(layout => all_fit(layout.fields, @schema.charset, record))
 }
 
-pub fn Expander.expand(edit self, take coded: List<u8>, size: Size) -> List<u8> {
+simd fn Compressor.write(edit self, record: [u8], chosen: Size?) {
+  if chosen is some(layout) {
+    @writer.put(@state.openings, 0, Int(Opening.laid_out))
+    write_fields(edit @state.shared_fields, edit @writer, record, @state.above)
+    @state.choice.write(edit @writer, layout)
+    write_fields(edit @state.layouts[layout], edit @writer, record, @state.above)
+  } else {
+    @writer.put(@state.openings, 0, Int(Opening.plain))
+    @writer.put_plain(record)
+  }
+
+  @state.above.copy_from(record)
+}
+
+pub type Expander { record_size: Size, state: RecordModel, reader: Reader }
+
+pub fn Expander.new(schema: Schema) -> Expander {
+  var model = Model()
+  state = RecordModel(edit model, schema)
+  Expander { record_size: schema.record_size, state, reader: Reader(model) }
+}
+
+pub fn Expander.expand(edit self, take coded: List<u8>, size: Size) -> List<u8> fails Corrupt {
   var block = List.filled(size, u8(0))
+  whole_size = size - size % @record_size
   @reader.start_block(coded)
-  @reader.get_plain(edit block)
+  for start in 0..whole_size by @record_size { @read(edit block[start..start + @record_size]) }
+  @reader.get_plain(edit block[whole_size..])
   @reader.finish_block()
   block
+}
+
+simd fn Expander.read(edit self, edit record: [u8]) {
+  opening = Opening.all.get(@reader.get(@state.openings, 0)) else fail Corrupt {}
+  match opening {
+    :laid_out => {
+      read_fields(edit @state.shared_fields, edit @reader, edit record, @state.above)
+      layout = @state.choice.read(edit @reader)
+      read_fields(edit @state.layouts[layout], edit @reader, edit record, @state.above)
+    }
+    :plain => @reader.get_plain(edit record)
+  }
+
+  @state.above.copy_from(record)
 }

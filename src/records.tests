@@ -1,0 +1,53 @@
+import random
+import ./made_up
+
+test "every record comes back, whatever the layouts" (seed: u64) {
+  var rng = random.new(seed)
+  schema = made_up.schema(edit rng)
+  var compressor = Compressor(schema), expander = Expander(schema)
+  for is_last in [false, true] {
+    var block = made_up.records(edit rng, schema, 20).join([])
+    if is_last { block.extend(rng.bytes(rng.below(schema.record_size))) }
+    expect expander.expand(compressor.compress(block), block.size) == block
+  }
+}
+
+const payment_or_note = "record 4\nkind text 1\nlayout pay\nn packed 3\nlayout note\nt text 3"
+
+test "unusual signs and blanks fit, and an invalid digit doesn't" {
+  var compressor = Compressor(layouts.parse(payment_or_note))
+  for sign in 0xA..=0xF {
+    expect compressor.choose([0xC1, 0x00, 0x12, u8(0x30 + sign)]) == 0
+  }
+
+  expect compressor.choose([0xC1, 0x00, 0x00, 0x00]) is not none
+  expect compressor.choose([0xC1, 0xC8, 0xC9, 0x40]) == 1
+  expect compressor.choose([0xC1, 0x00, 0x1A, 0x3C]) is none
+  expect compressor.choose([0x01, 0x00, 0x12, 0x3C]) is none
+}
+
+test "a record that was made for a layout is never stored as plain bytes" (seed: u64) {
+  var rng = random.new(seed)
+  schema = made_up.schema(edit rng)
+  var compressor = Compressor(schema)
+  for layout in 0..schema.layouts.size {
+    expect compressor.choose(made_up.record(edit rng, schema, layout)) is not none
+  }
+}
+
+test "records that fit nothing take hardly more room than they did" {
+  var rng = random.new(1), compressor = Compressor(layouts.parse(payment_or_note))
+  block = List.filled_by(4000, at => if at % 4 == 0 { u8(1) } else { u8(rng.below(256)) })
+  expect 4000 <= compressor.compress(block).size <= 4016
+}
+
+// An archive's checksums come after this, so the expander meets damaged bytes as they are.
+test "a damaged block is refused, and doesn't crash the expander" (seed: u64) {
+  var rng = random.new(seed)
+  schema = made_up.schema(edit rng)
+  block = made_up.records(edit rng, schema, 20).join([])
+  var compressor = Compressor(schema), expander = Expander(schema)
+  var coded = compressor.compress(block)
+  coded[rng.below(coded.size)] ^= u8(rng.between(1, 255))
+  expect expander.expand(coded, block.size) fails Corrupt {}
+}
