@@ -54,23 +54,38 @@ inline fn Model.inherit(edit self, key: Key, parent: Int) {
 // The bits that a symbol takes, by the size of its share.
 const prices: List<F32> = List.filled_by(total + 1, size => F32((F64(total) / F64(size)).log2()))
 
-// `spent` has the bits that each table's symbols have taken.
-pub type Writer { model: Model, encoder: Encoder, spent: List<F64> }
+pub type Writer {
+  model: Model,
+  encoder: Encoder,
+  // The bits that each table's symbols have taken.
+  spent: List<F64>,
+  // In a trial, symbols are priced and learned but not written, and `undo` has each cell as it was.
+  is_trial: Bool = false,
+  pub readonly trial_bits: F64 = 0.0,
+  undo: List<(Int, Cell)> = [],
+}
 
 pub fn Writer.new(take model: Model) -> Writer {
   Writer { spent: List.filled(model.tables, 0.0), model, encoder: Encoder() }
 }
 
 pub inline fn Writer.put(edit self, table: Table, context: Int, symbol: Symbol) {
-  @put_in(table.cell_for(context), table, symbol)
+  cell = table.cell_for(context)
+  @save_for_undo(cell)
+  @put_in(cell, table, symbol)
 }
 
 // Codes a symbol by the key's odds. The table's context stands in for a key that's new, and so it
 // learns only from young keys.
 pub inline fn Writer.put_keyed(edit self, key: Key, table: Table, context: Int, symbol: Symbol) {
   parent = table.cell_for(context)
+  @save_for_undo(key.at)
   if @model.cells[key.at].tag != key.tag { @model.inherit(key, parent) }
-  if @model.cells[key.at].odds.is_young() { @model.cells[parent].odds.learn(symbol) }
+  if @model.cells[key.at].odds.is_young() {
+    @save_for_undo(parent)
+    @model.cells[parent].odds.learn(symbol)
+  }
+
   @put_in(key.at, table, symbol)
 }
 
@@ -78,12 +93,32 @@ inline fn Writer.put_in(edit self, cell: Int, table: Table, symbol: Symbol) {
   edit odds = @model.cells[cell].odds
   share = odds.share(symbol)
   odds.learn(symbol)
-  @encoder.put(share)
-  @spent[table.id] += F64(prices[share.end - share.start])
+  bits = F64(prices[share.end - share.start])
+  if @is_trial {
+    @trial_bits += bits
+  } else {
+    @encoder.put(share)
+    @spent[table.id] += bits
+  }
+}
+
+inline fn Writer.save_for_undo(edit self, cell: Int) {
+  if @is_trial { @undo.push((cell, @model.cells[cell])) }
+}
+
+// Returns the bits that `write` would take, and leaves the writer as it was.
+pub inline fn Writer.price(edit self, write: fn(edit Writer)) -> F64 {
+  @is_trial = true
+  write(edit self)
+  @is_trial = false
+  while @undo.pop() is some((cell, saved)) { @model.cells[cell] = saved }
+  replace(edit @trial_bits, 0.0)
 }
 
 // Writes bytes with no model, at exactly 8 bits each.
 pub fn Writer.put_plain(edit self, bytes: [u8]) {
+  require not @is_trial
+
   for byte in bytes { @encoder.put(plain_share(byte)) }
 }
 
@@ -94,6 +129,8 @@ fn plain_share(byte: u8) -> Share {
 }
 
 pub fn Writer.bits_spent(self, table: Table) -> F64 { @spent[table.id] }
+
+pub fn Writer.all_bits_spent(self) -> F64 { @spent.sum() }
 
 // Returns the bytes for the symbols since the last block. What was learned is kept.
 pub fn Writer.finish_block(edit self) -> List<u8> { @encoder.finish() }

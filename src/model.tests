@@ -60,6 +60,20 @@ test "each table is charged for its own symbols, and the charges match the outpu
   expect 32.0 <= F64(8 * writer.finish_block().size) - steady - varied <= 65.0
 }
 
+test "a trial gives the true price, and leaves no trace" (before: List<Step>, steps: List<Step>) {
+  p = parts()
+  modeled = steps.filter(step => step is not :plain(_))
+  var writer = Writer(p.model)
+  p.write(edit writer, before)
+
+  untried = copy writer
+  price = writer.price((edit trial) => p.write(edit trial, modeled))
+  expect writer == untried
+
+  p.write(edit writer, modeled)
+  expect writer.all_bits_spent() - untried.all_bits_spent() == price
+}
+
 test "a number past a tree's limit is refused" {
   var wide = Model(), narrow = Model()
   (wide_tree, narrow_tree) = (wide.add_tree(16), narrow.add_tree(15))

@@ -7,7 +7,7 @@ import ./layouts { Charset, Field, Schema }
 import ./model { Model, Reader, Table, Tree, Writer }
 import ./range_coder { Corrupt }
 
-// All text fields share 2^16 contexts, which take 2.5 MB.
+// All text fields share 2^16 contexts, which take 2.5 MB. Only tests ask for fewer.
 const text_pool_bits = 16
 
 type Opening = laid_out | plain
@@ -22,8 +22,8 @@ type RecordModel {
   above: List<u8>,
 }
 
-fn RecordModel.new(edit model: Model, schema: Schema) -> RecordModel {
-  pool = model.add_pool(text_pool_bits)
+fn RecordModel.new(edit model: Model, schema: Schema, pool_bits: Int) -> RecordModel {
+  pool = model.add_pool(pool_bits)
   RecordModel {
     openings: model.add_table(1, Opening.all.size),
     shared_fields: schema.shared_fields.map(
@@ -39,6 +39,25 @@ fn RecordModel.new(edit model: Model, schema: Schema) -> RecordModel {
 
 fn all_fit(run: [Field], charset: Charset, record: [u8]) -> Bool {
   run.all(field => fields.fits(field, charset, record))
+}
+
+// Lists the layouts that can represent the record.
+fn find_fitting(schema: Schema, record: [u8], edit fitting: List<Size>) {
+  fitting.clear()
+  if not all_fit(schema.shared_fields, schema.charset, record) { return }
+  for index, layout in schema.layouts {
+    if all_fit(layout.fields, schema.charset, record) { fitting.push(index) }
+  }
+}
+
+// Writes all that depends on the record's layout to a trial, but stops once that costs `limit`.
+simd fn RecordModel.try_layout(self, edit trial: Writer, layout: Size, record: [u8], limit: F64) {
+  @choice.write(edit trial, layout)
+  var form: Form = :spelled
+  for field in @layouts[layout] {
+    if trial.trial_bits >= limit { return }
+    form = field.write(edit trial, record, @above, form)
+  }
 }
 
 simd fn write_fields(edit run: [FieldModel], edit writer: Writer, record: [u8], above: [u8]) {
@@ -57,47 +76,81 @@ simd fn read_fields(edit run: [FieldModel], edit reader: Reader, edit record: [u
   }
 }
 
-pub type Compressor { pub readonly schema: Schema, state: RecordModel, writer: Writer }
+pub type Compressor {
+  pub readonly schema: Schema,
+  state: RecordModel,
+  writer: Writer,
+  last_layout: Size = 0,
+  // The layouts that fit the record that's being written.
+  fitting: List<Size> = [],
+}
 
-pub fn Compressor.new(take schema: Schema) -> Compressor {
+pub fn Compressor.new(take schema: Schema, pool_bits: Int = text_pool_bits) -> Compressor {
   var model = Model()
-  state = RecordModel(edit model, schema)
+  state = RecordModel(edit model, schema, pool_bits)
   Compressor { schema, state, writer: Writer(model) }
 }
 
 pub fn Compressor.compress(edit self, block: [u8]) -> List<u8> {
   whole_size = block.size - block.size % @schema.record_size
-  for record in block[..whole_size].chunks(@schema.record_size) { @write(record, @choose(record)) }
+  for record in block[..whole_size].chunks(@schema.record_size) { _ = @write(record) }
 
   @writer.put_plain(block[whole_size..])
   @writer.finish_block()
 }
 
-// Returns the record's layout, or none if it fits none.
-fn Compressor.choose(self, record: [u8]) -> Size? {
-  if not all_fit(@schema.shared_fields, @schema.charset, record) { return none }
-  @schema.layouts.find_where(layout => all_fit(layout.fields, @schema.charset, record))
-}
-
-simd fn Compressor.write(edit self, record: [u8], chosen: Size?) {
-  if chosen is some(layout) {
-    @writer.put(@state.openings, 0, Int(Opening.laid_out))
-    write_fields(edit @state.shared_fields, edit @writer, record, @state.above)
-    @state.choice.write(edit @writer, layout)
-    write_fields(edit @state.layouts[layout], edit @writer, record, @state.above)
-  } else {
-    @writer.put(@state.openings, 0, Int(Opening.plain))
-    @writer.put_plain(record)
+// Returns the layout that the record took, or none if it fits none.
+simd fn Compressor.write(edit self, record: [u8]) -> Size? {
+  find_fitting(@schema, record, edit @fitting)
+  if @fitting.is_empty() {
+    @write_plain(record)
+    return none
   }
 
+  // The shared fields go first, as what's learned from them can change a layout's price.
+  @write_shared(record)
+  layout = @cheapest_layout(record)
+  @write_layout(record, layout)
+  layout
+}
+
+fn Compressor.write_plain(edit self, record: [u8]) {
+  @writer.put(@state.openings, 0, Int(Opening.plain))
+  @writer.put_plain(record)
   @state.above.copy_from(record)
+}
+
+simd fn Compressor.write_shared(edit self, record: [u8]) {
+  @writer.put(@state.openings, 0, Int(Opening.laid_out))
+  write_fields(edit @state.shared_fields, edit @writer, record, @state.above)
+}
+
+simd fn Compressor.cheapest_layout(edit self, record: [u8]) -> Size {
+  if @fitting.size == 1 { return @fitting[0] }
+
+  // The likeliest layout is priced first, so that the trials of the others can stop early.
+  if @fitting.find(@last_layout) is some(at) { @fitting.swap(0, at) }
+  var cheapest = @fitting[0], lowest = F64.infinity()
+  for layout in @fitting {
+    price = @writer.price((edit trial) => @state.try_layout(edit trial, layout, record, lowest))
+    if price < lowest { (cheapest, lowest) = (layout, price) }
+  }
+
+  cheapest
+}
+
+simd fn Compressor.write_layout(edit self, record: [u8], layout: Size) {
+  @state.choice.write(edit @writer, layout)
+  write_fields(edit @state.layouts[layout], edit @writer, record, @state.above)
+  @state.above.copy_from(record)
+  @last_layout = layout
 }
 
 pub type Expander { record_size: Size, state: RecordModel, reader: Reader }
 
 pub fn Expander.new(schema: Schema) -> Expander {
   var model = Model()
-  state = RecordModel(edit model, schema)
+  state = RecordModel(edit model, schema, text_pool_bits)
   Expander { record_size: schema.record_size, state, reader: Reader(model) }
 }
 

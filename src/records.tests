@@ -17,13 +17,13 @@ const payment_or_note = "record 4\nkind text 1\nlayout pay\nn packed 3\nlayout n
 test "unusual signs and blanks fit, and an invalid digit doesn't" {
   var compressor = Compressor(layouts.parse(payment_or_note))
   for sign in 0xA..=0xF {
-    expect compressor.choose([0xC1, 0x00, 0x12, u8(0x30 + sign)]) == 0
+    expect compressor.write([0xC1, 0x00, 0x12, u8(0x30 + sign)]) == 0
   }
 
-  expect compressor.choose([0xC1, 0x00, 0x00, 0x00]) is not none
-  expect compressor.choose([0xC1, 0xC8, 0xC9, 0x40]) == 1
-  expect compressor.choose([0xC1, 0x00, 0x1A, 0x3C]) is none
-  expect compressor.choose([0x01, 0x00, 0x12, 0x3C]) is none
+  expect compressor.write([0xC1, 0x00, 0x00, 0x00]) is not none
+  expect compressor.write([0xC1, 0xC8, 0xC9, 0x40]) == 1
+  expect compressor.write([0xC1, 0x00, 0x1A, 0x3C]) is none
+  expect compressor.write([0x01, 0x00, 0x12, 0x3C]) is none
 }
 
 test "a record that was made for a layout is never stored as plain bytes" (seed: u64) {
@@ -31,7 +31,43 @@ test "a record that was made for a layout is never stored as plain bytes" (seed:
   schema = made_up.schema(edit rng)
   var compressor = Compressor(schema)
   for layout in 0..schema.layouts.size {
-    expect compressor.choose(made_up.record(edit rng, schema, layout)) is not none
+    expect compressor.write(made_up.record(edit rng, schema, layout)) is not none
+  }
+}
+
+// Returns the bits that the record takes in this layout, by really writing it with a copy.
+fn true_price(compressor: Compressor, record: [u8], layout: Size) -> F64 {
+  var copied = copy compressor
+  copied.write_shared(record)
+  copied.write_layout(record, layout)
+  copied.writer.all_bits_spent() - compressor.writer.all_bits_spent()
+}
+
+test "each record takes the cheapest layout that it fits" (seed: u64) {
+  var rng = random.new(seed)
+  schema = made_up.schema(edit rng)
+  var compressor = Compressor(schema, 6)
+  for record in made_up.records(edit rng, schema, 20) {
+    var prices = Map<Int, F64>()
+    for index, layout in schema.layouts {
+      if (schema.shared_fields + layout.fields).all(f => fields.fits(f, schema.charset, record)) {
+        prices[index] = true_price(compressor, record, index)
+      }
+    }
+
+    chosen = compressor.write(record)
+    expect (chosen is none) == prices.is_empty()
+    if chosen is some(layout) { expect prices.all((_, price) => prices[layout] <= price) }
+  }
+}
+
+test "where both fit, digits take the numeric layout and words take the text one" {
+  schema = layouts.parse("record 8 ascii\nlayout words\nw text 8\nlayout digits\nd zoned 8")
+  var rng = random.new(1), compressor = Compressor(schema)
+  for _ in 0..200 {
+    is_number = rng.chance(0.5)
+    record = if is_number { rng.below(100_000_000).zero_pad(8) } else { "ITEM {rng.below(9)}  " }
+    expect compressor.write(record) == Int(is_number)
   }
 }
 
