@@ -206,3 +206,27 @@ pub inline fn Tree.read(self, edit reader: Reader) -> Size {
   if number >= @limit { fail Corrupt {} }
   number
 }
+
+// These two learn separately for each `subject`, which should be a hash.
+pub inline fn Tree.write_keyed(self, edit writer: Writer, pool: Pool, subject: u64, number: Int) {
+  require 0 <= number < @limit
+
+  var node = 0
+  for place in reverse 0..@nibbles {
+    nibble = (number >> (4 * place)) & 15
+    writer.put_keyed(pool.key(@table, subject +% u64(node)), @table, node, nibble)
+    node = 16 * node + 1 + nibble
+  }
+}
+
+pub inline fn Tree.read_keyed(self, edit reader: Reader, pool: Pool, subject: u64) -> Size {
+  var node = 0, number = 0
+  for _ in 0..@nibbles {
+    nibble = reader.get_keyed(pool.key(@table, subject +% u64(node)), @table, node)
+    node = 16 * node + 1 + nibble
+    number = 16 * number + nibble
+  }
+
+  if number >= @limit { fail Corrupt {} }
+  number
+}

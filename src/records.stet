@@ -1,22 +1,25 @@
 // Codes blocks of records. Only the last block may end with part of a record.
 //
 // A record is its opening, and then either its plain bytes, or its shared fields, the number of
-// its layout and that layout's fields.
+// its layout and that layout's fields. That number is coded by what the current clue says.
+import ./choice { ChoiceModel }
+import ./clues { ClueFinder }
 import ./fields { FieldModel, Form }
 import ./layouts { Charset, Field, Schema }
-import ./model { Model, Reader, Table, Tree, Writer }
+import ./model { Model, Reader, Table, Writer }
 import ./range_coder { Corrupt }
 
 // All text fields share 2^16 contexts, which take 2.5 MB. Only tests ask for fewer.
 const text_pool_bits = 16
 
-type Opening = laid_out | plain
+// `new_clue` is followed by the clue's number, and then goes on like `laid_out`.
+type Opening = laid_out | plain | new_clue
 
 // What a Compressor and an Expander both keep, and keep alike.
 type RecordModel {
   openings: Table,
   shared_fields: List<FieldModel>,
-  choice: Tree,
+  choice: ChoiceModel,
   layouts: List<List<FieldModel>>,
   // The record before this one.
   above: List<u8>,
@@ -29,7 +32,7 @@ fn RecordModel.new(edit model: Model, schema: Schema, pool_bits: Int) -> RecordM
     shared_fields: schema.shared_fields.map(
       field => FieldModel(edit model, field, schema.charset, pool)
     ),
-    choice: model.add_tree(schema.layouts.size),
+    choice: ChoiceModel(edit model, schema),
     layouts: schema.layouts.map(layout => {
       layout.fields.map(field => FieldModel(edit model, field, schema.charset, pool))
     }),
@@ -52,7 +55,7 @@ fn find_fitting(schema: Schema, record: [u8], edit fitting: List<Size>) {
 
 // Writes all that depends on the record's layout to a trial, but stops once that costs `limit`.
 simd fn RecordModel.try_layout(self, edit trial: Writer, layout: Size, record: [u8], limit: F64) {
-  @choice.write(edit trial, layout)
+  @choice.write(edit trial, record, layout)
   var form: Form = :spelled
   for field in @layouts[layout] {
     if trial.trial_bits >= limit { return }
@@ -80,7 +83,7 @@ pub type Compressor {
   pub readonly schema: Schema,
   state: RecordModel,
   writer: Writer,
-  last_layout: Size = 0,
+  finder: ClueFinder,
   // The layouts that fit the record that's being written.
   fitting: List<Size> = [],
 }
@@ -88,7 +91,7 @@ pub type Compressor {
 pub fn Compressor.new(take schema: Schema, pool_bits: Int = text_pool_bits) -> Compressor {
   var model = Model()
   state = RecordModel(edit model, schema, pool_bits)
-  Compressor { schema, state, writer: Writer(model) }
+  Compressor { finder: ClueFinder(schema.shared_fields), schema, state, writer: Writer(model) }
 }
 
 pub fn Compressor.compress(edit self, block: [u8]) -> List<u8> {
@@ -121,7 +124,13 @@ fn Compressor.write_plain(edit self, record: [u8]) {
 }
 
 simd fn Compressor.write_shared(edit self, record: [u8]) {
-  @writer.put(@state.openings, 0, Int(Opening.laid_out))
+  if @finder.best == @state.choice.clue {
+    @writer.put(@state.openings, 0, Int(Opening.laid_out))
+  } else {
+    @writer.put(@state.openings, 0, Int(Opening.new_clue))
+    @state.choice.write_clue(edit @writer, @finder.best)
+  }
+
   write_fields(edit @state.shared_fields, edit @writer, record, @state.above)
 }
 
@@ -129,7 +138,11 @@ simd fn Compressor.cheapest_layout(edit self, record: [u8]) -> Size {
   if @fitting.size == 1 { return @fitting[0] }
 
   // The likeliest layout is priced first, so that the trials of the others can stop early.
-  if @fitting.find(@last_layout) is some(at) { @fitting.swap(0, at) }
+  likeliest = @fitting.find_min_by(layout => {
+    @writer.price((edit trial) => @state.choice.write(edit trial, record, layout))
+  })
+
+  @fitting.swap(0, likeliest else panic("some layouts fit"))
   var cheapest = @fitting[0], lowest = F64.infinity()
   for layout in @fitting {
     price = @writer.price((edit trial) => @state.try_layout(edit trial, layout, record, lowest))
@@ -140,10 +153,11 @@ simd fn Compressor.cheapest_layout(edit self, record: [u8]) -> Size {
 }
 
 simd fn Compressor.write_layout(edit self, record: [u8], layout: Size) {
-  @state.choice.write(edit @writer, layout)
+  @state.choice.write(edit @writer, record, layout)
   write_fields(edit @state.layouts[layout], edit @writer, record, @state.above)
   @state.above.copy_from(record)
-  @last_layout = layout
+  @finder.learn(@schema.shared_fields, record, @state.choice.last_layout, layout)
+  @state.choice.remember(layout)
 }
 
 pub type Expander { record_size: Size, state: RecordModel, reader: Reader }
@@ -166,13 +180,14 @@ pub fn Expander.expand(edit self, take coded: List<u8>, size: Size) -> List<u8> 
 
 simd fn Expander.read(edit self, edit record: [u8]) {
   opening = Opening.all.get(@reader.get(@state.openings, 0)) else fail Corrupt {}
-  match opening {
-    :laid_out => {
-      read_fields(edit @state.shared_fields, edit @reader, edit record, @state.above)
-      layout = @state.choice.read(edit @reader)
-      read_fields(edit @state.layouts[layout], edit @reader, edit record, @state.above)
-    }
-    :plain => @reader.get_plain(edit record)
+  if opening is :new_clue { @state.choice.read_clue(edit @reader) }
+  if opening is :plain {
+    @reader.get_plain(edit record)
+  } else {
+    read_fields(edit @state.shared_fields, edit @reader, edit record, @state.above)
+    layout = @state.choice.read(edit @reader, record)
+    read_fields(edit @state.layouts[layout], edit @reader, edit record, @state.above)
+    @state.choice.remember(layout)
   }
 
   @state.above.copy_from(record)

@@ -71,6 +71,29 @@ test "where both fit, digits take the numeric layout and words take the text one
   }
 }
 
+test "once a type code is known to give the layout away, the layout costs almost nothing" {
+  // Each layout has its number in a byte of its own, and blanks in the rest. There are more
+  // layouts than one nibble can number.
+  var text = "record 22 ascii\nnoise text 1\ncode text 1\n"
+  for index in 0..20 {
+    text.add("layout l{index}\n{"blank zoned 1\n".repeat(index)}mark text 1\n")
+    text.add("blank zoned 1\n".repeat(19 - index))
+  }
+
+  var rng = random.new(1), block = List<u8>()
+  for _ in 0..2000 {
+    layout = rng.below(20)
+    block.extend([u8('a') + u8(rng.below(2)), u8('A') + u8(layout)])
+    block.extend("{" ".repeat(layout)}*{" ".repeat(19 - layout)}")
+  }
+
+  schema = layouts.parse(text)
+  var compressor = Compressor(schema), expander = Expander(schema)
+  expect expander.expand(compressor.compress(block), block.size) == block
+  expect compressor.state.choice.current_clue() == :shared_field(1)
+  expect compressor.state.choice.bits_spent(compressor.writer) < 2000.0 * 0.75  // It would be 4.3.
+}
+
 test "records that fit nothing take hardly more room than they did" {
   var rng = random.new(1), compressor = Compressor(layouts.parse(payment_or_note))
   block = List.filled_by(4000, at => if at % 4 == 0 { u8(1) } else { u8(rng.below(256)) })
