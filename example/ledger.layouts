@@ -6,7 +6,7 @@ sequence     zoned   8
 branch       zoned   4
 account      packed  6
 record-type  text    2
-posted       packed  5
+posted       packed  5   YYYYMMDD
 
 layout payment
   amount     packed  6
@@ -19,14 +19,14 @@ layout customer
   name       text    26
   street     text    24
   city       text    14
-  born       zoned   8
+  born       zoned   8   YYYYMMDD
   spare      filler  3
 
 layout balance
   opening    packed  8
   closing    packed  8
   rate       zoned   5
-  reviewed   packed  4
+  reviewed   packed  4   YYYYDDD
 
 # This fits a customer's bytes too, so only the cost tells them apart.
 layout memo

@@ -48,7 +48,7 @@ pub fn FieldModel.new(edit model: Model, field: Field, charset: Charset, pool: P
   speller: Speller = match field.kind {
     :text => :text(PaddingModel(edit model, charset, field.size), TextModel(edit model, pool))
     :filler => :filler(PaddingModel(edit model, charset, field.size), EchoModel(edit model))
-    :number(storage) => :number(NumberModel(edit model, storage, charset, field.size))
+    :number(storage) => :number(NumberModel(edit model, storage, charset, field.size, field.date))
   }
 
   FieldModel { field, forms, speller, previous: List.filled(field.size, u8(0)) }

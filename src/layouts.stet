@@ -1,4 +1,5 @@
 // The possible layouts of a record, and the text that describes them. README.md has the syntax.
+import ./dates { DateFormat }
 
 // This is the longest fixed-length record that z/OS allows.
 pub const max_record_size = 32_760
@@ -16,7 +17,7 @@ pub type Storage = packed | zoned | binary
 
 pub type Kind = text | filler | number(Storage)
 
-pub data Field { name: Text, kind: Kind, start: Size, size: RecordSize }
+pub data Field { name: Text, kind: Kind, start: Size, size: RecordSize, date: DateFormat? = none }
 
 pub inline fn Field.bytes_in(self, record: [u8]) -> [u8] { record[@start..@start + @size] }
 
@@ -36,6 +37,7 @@ pub table Problem | message: Str {
   bad_charset     | "the charset must be ebcdic or ascii"
   bad_line        | "expected `layout NAME` or `NAME KIND SIZE`"
   bad_kind        | "the kind must be text, filler, packed, zoned or binary"
+  bad_date        | "a date must be a number, with a format such as YYYYMMDD, YYDDD or DDMMYY"
   too_long        | "this field runs past the end of the record"
   repeated_layout | "there's already a layout with this name"
   no_layout       | "there must be at least one `layout NAME`"
@@ -102,12 +104,18 @@ fn Schema.add(edit self, words: [Str]) fails Problem {
       if @layouts.any(layout => layout.name == name) { fail :repeated_layout }
       @layouts.push(Layout { name, fields: [] })
     }
-    [name, kind, size] => @add_field(name, parse_kind(kind), parse_size(size))
+    [name, kind, size] => @add_field(name, parse_kind(kind), parse_size(size), none)
+    [name, kind, size, date] => {
+      format = dates.format_named(date) else fail :bad_date
+      @add_field(name, parse_kind(kind), parse_size(size), format)
+    }
     else => fail :bad_line
   }
 }
 
-fn Schema.add_field(edit self, name: Str, kind: Kind, size: RecordSize) fails Problem {
+fn Schema.add_field(edit self, name: Str, kind: Kind, size: RecordSize, date: DateFormat?)
+    fails Problem {
+  if date is not none and kind is not :number(_) { fail :bad_date }
   shared_end = end_of(@shared_fields, 0)
   edit fields = if @layouts.is_empty() {
     @shared_fields
@@ -117,7 +125,7 @@ fn Schema.add_field(edit self, name: Str, kind: Kind, size: RecordSize) fails Pr
 
   start = end_of(fields, shared_end)
   if start + size > @record_size { fail :too_long }
-  fields.push(Field { name, kind, start, size })
+  fields.push(Field { name, kind, start, size, date })
 }
 
 // Returns where fields that begin at `start` end.

@@ -38,6 +38,7 @@ test "layouts start after the shared fields, and unused space becomes filler" {
 }
 
 expect parse("record 1\nlayout a").charset == :ebcdic
+expect parse("record 4\nlayout a\nd packed 4 YYYYDDD").layouts[0].fields[0].date == :year_day
 expect parse(squeezed(sample)) == parse(sample)
 expect squeezed("record  4 # size\r\n\n\tlayout a\n") == "record 4\nlayout a"
 
@@ -79,6 +80,8 @@ test "a mistake is reported with its line" {
   expect parse("record 4 utf8") fails Mistake { line: 1, problem: :bad_charset }
   expect parse("record 4\na text") fails Mistake { line: 2, problem: :bad_line }
   expect parse("record 4\na float 4") fails Mistake { line: 2, problem: :bad_kind }
+  expect parse("record 8\na text 8 YYYYMMDD") fails Mistake { line: 2, problem: :bad_date }
+  expect parse("record 8\na zoned 8 YYYY") fails Mistake { line: 2, problem: :bad_date }
   expect parse("record 4\na text -1") fails Mistake { line: 2, problem: :bad_size }
   expect parse("record 4\na text 2\nlayout b\nc text 3") fails Mistake {
     line: 4,

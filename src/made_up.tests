@@ -3,12 +3,15 @@ import random
 import ./layouts { Charset, Field, Schema }
 
 const kinds: List<Text> = ["text", "filler", "packed", "zoned", "binary"]
+const date_formats: List<Text> = ["YYYYMMDD", "YYDDD", "MMDDYY"]
 
 fn field_lines(edit rng: random.Rng, size: Int) -> Text {
   var lines = "", left = size
   while left > 0 and rng.below(6) > 0 {
     field_size = rng.between(1, min(left, if rng.below(4) == 0 { 20 } else { 5 }))
-    lines.add("f {kinds[rng.below(kinds.size)]} {field_size}\n")
+    kind = rng.below(kinds.size)
+    date = if kind >= 2 and rng.below(3) == 0 { date_formats[rng.below(3)] } else { "" }
+    lines.add("f {kinds[kind]} {field_size} {date}\n")
     left -= field_size
   }
 

@@ -1,6 +1,8 @@
 // Codes a numeric field as a number: its sign, how many digits it has, and those digits. Numbers
-// that drift, as sorted keys do, are coded by their step from the last one.
+// that drift, as sorted keys do, are coded by their step from the last one. A date is coded in the
+// same ways, by its day number.
 import ./byte_models { EchoModel }
+import ./dates { DateFormat }
 import ./layouts { Charset, Storage }
 import ./model { Model, Reader, Table, Writer }
 import ./numbers { Nibble, Number, Value }
@@ -80,7 +82,10 @@ inline fn Trend.add(edit self, value: Value) {
 
 fn Trend.is_drifting(self) -> Bool { @near + 2 * 256 < @far }
 
-type Style = whole | step_up | step_down | blank
+// `odd_date` is for digits in a date's field that aren't a date, such as 99999999.
+type Style = whole | step_up | step_down | blank | odd_date
+
+type DateModel { format: DateFormat, odd_dates: Magnitudes }
 
 pub type NumberModel {
   storage: Storage,
@@ -93,6 +98,7 @@ pub type NumberModel {
   leads: EchoModel,
   wholes: Magnitudes,
   steps: Magnitudes,
+  date: DateModel?,
   trend: Trend = Trend {},
   last_sign: Nibble = 0,
 }
@@ -102,6 +108,7 @@ pub fn NumberModel.new(
   storage: Storage,
   charset: Charset,
   size: Size,
+  date: DateFormat?,
 ) -> NumberModel {
   max_count = min(3 * size, numbers.max_digits)  // No byte holds more than three digits.
   NumberModel {
@@ -114,6 +121,7 @@ pub fn NumberModel.new(
     leads: EchoModel(edit model),
     wholes: Magnitudes(edit model, max_count),
     steps: Magnitudes(edit model, max_count),
+    date: date.map(format => DateModel { format, odd_dates: Magnitudes(edit model, max_count) }),
   }
 }
 
@@ -128,6 +136,16 @@ inline fn NumberModel.number_in(self, bytes: [u8]) -> Number? {
   numbers.parse(@storage, bytes[@lead_size..])
 }
 
+// What's coded for a value, which is its day number in a date's field. It's none for an odd date.
+inline fn NumberModel.amount_of(self, value: Value) -> Value? {
+  if @date is some(date) { date.format.day_of(value) } else { value }
+}
+
+inline fn NumberModel.value_of(self, amount: Int) -> Value {
+  checked = Value.of(amount) else fail Corrupt {}
+  if @date is some(date) { date.format.digits_of(checked) else fail Corrupt {} } else { checked }
+}
+
 pub fn NumberModel.is_drifting(self) -> Bool { @trend.is_drifting() }
 
 // The field has to be able to hold the bytes. `previous` is what it held last.
@@ -138,13 +156,20 @@ pub simd fn NumberModel.write(self, edit writer: Writer, bytes: [u8], previous: 
     return
   }
 
-  if @is_drifting() {
-    step = number.value - @trend.last
-    @write_style(edit writer, if step >= 0 { :step_up } else { :step_down })
-    @steps.write(edit writer, step.abs())
-  } else {
-    @write_style(edit writer, :whole)
-    @wholes.write(edit writer, number.value)
+  match @amount_of(number.value) {
+    some(amount) if @is_drifting() => {
+      @write_style(edit writer, if amount >= @trend.last { :step_up } else { :step_down })
+      @steps.write(edit writer, (amount - @trend.last).abs())
+    }
+    some(amount) => {
+      @write_style(edit writer, :whole)
+      @wholes.write(edit writer, amount)
+    }
+    none => {
+      date = @date else panic("only a date can be odd")
+      @write_style(edit writer, :odd_date)
+      date.odd_dates.write(edit writer, number.value)
+    }
   }
 
   writer.put(@signs, @last_sign, number.sign)
@@ -158,9 +183,10 @@ inline fn NumberModel.write_style(self, edit writer: Writer, style: Style) {
 pub simd fn NumberModel.read(self, edit reader: Reader, edit bytes: [u8], previous: [u8]) {
   style = Style.all.get(reader.get(@styles, Int(@is_drifting()))) else fail Corrupt {}
   value = match style {
-    :whole => @wholes.read(edit reader)
-    :step_up => Value.of(@trend.last + @steps.read(edit reader)) else fail Corrupt {}
-    :step_down => Value.of(@trend.last - @steps.read(edit reader)) else fail Corrupt {}
+    :whole => @value_of(@wholes.read(edit reader))
+    :step_up => @value_of(@trend.last + @steps.read(edit reader))
+    :step_down => @value_of(@trend.last - @steps.read(edit reader))
+    :odd_date => (@date else fail Corrupt {}).odd_dates.read(edit reader)
     :blank => {
       _ = @blanks.read(edit reader, edit bytes)
       return
@@ -175,6 +201,6 @@ pub simd fn NumberModel.read(self, edit reader: Reader, edit bytes: [u8], previo
 // Call this with each new value, once it has been written or read.
 pub inline fn NumberModel.remember(edit self, bytes: [u8]) {
   number = @number_in(bytes) else return
-  @trend.add(number.value)
+  if @amount_of(number.value) is some(amount) { @trend.add(amount) }
   @last_sign = number.sign
 }

@@ -9,10 +9,10 @@ test "digits are counted rightly on both sides of each power of ten and of two" 
 }
 
 // Checks that the fields come back, and returns the average of the bits that they took.
-fn bits_each(storage: Storage, fields: [List<u8>]) -> F64 {
+fn bits_each(storage: Storage, fields: [List<u8>], date: DateFormat? = none) -> F64 {
   size = fields[0].size
   var model = Model()
-  fresh = NumberModel(edit model, storage, :ebcdic, size)
+  fresh = NumberModel(edit model, storage, :ebcdic, size, date)
   var writer = Writer(model), writing = copy fresh, previous = List.filled(size, u8(0))
   for field in fields {
     expect can_hold(storage, :ebcdic, field)
@@ -71,6 +71,29 @@ test "numbers that count up or down cost almost nothing, even across a carry" {
   step = each(1, -7)
   fields = List.filled_by(3000, i => printed(:packed, 6, 99_999_000 + step * i))
   expect bits_each(:packed, fields) < 0.5
+}
+
+test "dates and odd dates come back, in a field of any size" (
+  format: DateFormat,
+  storage: Storage,
+  seed: u64,
+) {
+  var rng = random.new(seed)
+  size = rng.between(1, 10)
+  fields = List.filled_by(60, _ => any_field(edit rng, storage, size))
+  _ = bits_each(storage, fields + fields.sorted(), format)
+}
+
+test "dates that advance are cheaper as dates than as digits" {
+  var rng = random.new(1), day = 0, fields = List<List<u8>>()
+  for _ in 0..3000 {
+    day += rng.between(1, 8)
+    digits = (day % 31 + 1) * 1_000_000 + (day / 31 % 12 + 1) * 10_000 + 1990 + day / 372
+    fields.push(printed(:packed, 5, digits))
+  }
+
+  expect bits_each(:packed, fields, :day_month_year(:four_digits)) < 3.5  // A step is 3 bits.
+  expect bits_each(:packed, fields) > 4.5
 }
 
 test "a field can't hold an invalid digit, or a part that's blank" {
