@@ -11,6 +11,7 @@
 import crc { crc32 }
 import ./layouts { Schema }
 import ./records { Compressor, Expander }
+import ./report { Report }
 
 // The last byte is the format's version. Any change to what a model learns needs a new one.
 const magic = [u8('O'), 'V', 'L', 'D', 1]
@@ -27,14 +28,16 @@ pub table Damage | message: Str {
 
 data Frame { size: Size, checksum: u32, payload: List<u8> }
 
-fn Frame.bytes(self) -> List<u8> {
+// Returns how many bytes it wrote.
+fn Frame.write_to<E>(self, write: fn([u8]) fails E) -> Size fails E {
   var bytes = List<u8>()
   bytes.put_be32(u32(@size))
   bytes.put_be32(u32(@payload.size))
   bytes.put_be32(@checksum)
   bytes.put_be32(crc32(0, bytes))
   bytes.extend(@payload)
-  bytes
+  write(bytes)
+  bytes.size
 }
 
 fn read_frame<E>(read: fn(Size) -> List<u8> fails E) -> Frame fails E | Damage {
@@ -55,22 +58,24 @@ pub fn compress<E>(
   read: fn(Size) -> List<u8> fails E,
   write: fn([u8]) fails E,
   block_limit: Size = max_block_size,
-) fails E | layouts.Mistake {
+) -> Report fails E | layouts.Mistake {
   var compressor = Compressor(layouts.parse(layouts_text))
   text = layouts.squeezed(layouts_text)
   var checksum = crc32(0, text)
   write(magic)
-  write(Frame { size: 0, checksum, payload: text.into_bytes() }.bytes())
+  var written = magic.size + Frame { size: 0, checksum, payload: text.into_bytes() }.write_to(write)
 
   block_size = block_limit - block_limit % compressor.schema.record_size
   loop {
     block = read(block_size)
     if block.is_empty() { break }
     checksum = crc32(checksum, block)
-    write(Frame { size: block.size, checksum, payload: compressor.compress(block) }.bytes())
+    payload = compressor.compress(block)
+    written += Frame { size: block.size, checksum, payload }.write_to(write)
   }
 
-  write(Frame { size: 0, checksum, payload: [] }.bytes())
+  written += Frame { size: 0, checksum, payload: [] }.write_to(write)
+  compressor.report(written)
 }
 
 // Writes each block only after its checksum has matched.

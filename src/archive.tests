@@ -10,7 +10,9 @@ fn next_bytes(input: [u8], edit at: Size, count: Size) -> List<u8> {
 // Blocks are tiny, so that a short input has several.
 fn compressed(layouts_text: Str, input: [u8]) -> List<u8> {
   var at: Size = 0, output = List<u8>()
-  compress(layouts_text, n => next_bytes(input, edit at, n), bytes => output.extend(bytes), 9)
+  report =
+    compress(layouts_text, n => next_bytes(input, edit at, n), bytes => output.extend(bytes), 9)
+  expect report.input_size == input.size and report.archive_size == output.size
   output
 }
 

@@ -39,6 +39,10 @@ pub simd fn TextModel.read(self, edit reader: Reader, edit text: [u8]) {
   }
 }
 
+pub fn TextModel.bits_spent(self, writer: Writer) -> F64 {
+  writer.bits_spent(@high) + writer.bits_spent(@low)
+}
+
 // Predicts bytes from a guess at them. Rubbish in unused space is often what the record before
 // left in the buffer, so that makes a good guess.
 pub type EchoModel { high: Table, low: Table }
@@ -78,4 +82,8 @@ pub simd fn EchoModel.read(self, edit reader: Reader, edit bytes: [u8], guesses:
     bytes[at] = u8(16 * high + low)
     was_right = bytes[at] == guesses[at]
   }
+}
+
+pub fn EchoModel.bits_spent(self, writer: Writer) -> F64 {
+  writer.bits_spent(@high) + writer.bits_spent(@low)
 }

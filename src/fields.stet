@@ -6,6 +6,7 @@ import ./model { Model, Pool, Reader, Table, Writer }
 import ./number_model { NumberModel }
 import ./padding { PaddingModel, padding_of }
 import ./range_coder { Corrupt }
+import ./report { Bits, FieldCost }
 
 // Whether the field can represent what the record has there.
 pub inline fn fits(field: Field, charset: Charset, record: [u8]) -> Bool {
@@ -126,4 +127,22 @@ pub inline fn FieldModel.remember(edit self, record: [u8], form: Form) {
   bytes = @field.bytes_in(record)
   @previous.copy_from(bytes)
   if edit @speller is :number(number) { number.remember(bytes) }
+}
+
+pub fn FieldModel.cost(self, writer: Writer) -> FieldCost {
+  var bits = Bits()
+  bits.add(:form, writer.bits_spent(@forms))
+  match @speller {
+    :text(padding, text) => {
+      bits.add(:padding, padding.bits_spent(writer))
+      bits.add(:text, text.bits_spent(writer))
+    }
+    :filler(padding, echo) => {
+      bits.add(:padding, padding.bits_spent(writer))
+      bits.add(:rubbish, echo.bits_spent(writer))
+    }
+    :number(number) => number.add_bits_spent(writer, edit bits)
+  }
+
+  FieldCost { name: @field.name, size: @field.size, bits }
 }

@@ -16,6 +16,7 @@ data Compress {
   layouts: cli.File,  // the file that describes the possible layouts
   input: cli.File?,   // the records, or else standard input
   output: cli.File?,  // write the archive here, and not to standard output
+  quiet: Bool,        // don't print the report of bits spent
 }
 
 data Expand {
@@ -26,7 +27,7 @@ data Expand {
 Options is cli.Cli { command as "COMMAND" }
 
 Compress is cli.Cli {
-  layouts as "LAYOUTS", input as "RECORDS", output as "-o --output FILE"
+  layouts as "LAYOUTS", input as "RECORDS", output as "-o --output FILE", quiet as "-q --quiet"
 }
 
 Expand is cli.Cli { input as "ARCHIVE", output as "-o --output FILE" }
@@ -42,9 +43,12 @@ fn compress(options: Compress) {
   refuse_to_replace(options.input, options.output)
   layouts_text = io.read_text(options.layouts.path())
   var input = io.reader_or_stdin(options.input?.path())
+  var report = ""
   io.save_or_print(options.output?.path(), write => {
-    archive.compress(layouts_text, count => next_bytes(edit input, count), write)
+    report = archive.compress(layouts_text, count => next_bytes(edit input, count), write).text()
   })
+
+  if not options.quiet { io.print_error(report) }
 }
 
 fn expand(options: Expand) {

@@ -40,6 +40,25 @@ test "records come back from a file, and from standard input" with scenarios {
   })
 }
 
+test "the report goes to standard error, unless it's turned off" with scenarios {
+  with_tool(() => {
+    result = run_command("compress layouts in -o archive")
+    rows = result.stderr.lines().map(line => line.words().list().join(" "))
+    expect result.stdout == ""
+    expect rows.any(row => row.starts_with("layout note 1 "))
+    expect rows.has("plain bytes 1 88 88.00")
+    expect rows.has("35 bytes became {archive_of_input().size} bytes.")
+    expect run_command("compress layouts in -o archive -q") == CommandResult {}
+  })
+}
+
+test "an empty file has a report too, and comes back" with scenarios {
+  with_tool(() => {
+    expect run_command("compress layouts -o archive").stderr.contains("\n0 bytes became ")
+    expect run_command("expand archive") == CommandResult {}
+  })
+}
+
 test "a damaged archive leaves the output as it was" with scenarios {
   with_tool(() => {
     archive = archive_of_input()

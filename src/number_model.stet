@@ -8,6 +8,7 @@ import ./model { Model, Reader, Table, Writer }
 import ./numbers { Nibble, Number, Value }
 import ./padding { PaddingModel, padding_of }
 import ./range_coder { Corrupt }
+import ./report { Bits }
 
 type DigitCount = Int where 0 <= it <= numbers.max_digits
 
@@ -66,6 +67,10 @@ simd fn Magnitudes.read(self, edit reader: Reader) -> Value {
   }
 
   value
+}
+
+fn Magnitudes.bits_spent(self, writer: Writer) -> F64 {
+  writer.bits_spent(@counts) + writer.bits_spent(@digits)
 }
 
 // Tells whether values drift: whether one is much nearer to the last than to one from long ago.
@@ -203,4 +208,19 @@ pub inline fn NumberModel.remember(edit self, bytes: [u8]) {
   number = @number_in(bytes) else return
   if @amount_of(number.value) is some(amount) { @trend.add(amount) }
   @last_sign = number.sign
+}
+
+pub fn NumberModel.add_bits_spent(self, writer: Writer, edit bits: Bits) {
+  bits.add(:form, writer.bits_spent(@styles))
+  bits.add(:padding, @blanks.bits_spent(writer))
+  bits.add(:sign, writer.bits_spent(@signs))
+  bits.add(:digits, @leads.bits_spent(writer))
+  if @date is some(date) {
+    bits.add(:date, @wholes.bits_spent(writer) + @steps.bits_spent(writer))
+    bits.add(:digits, date.odd_dates.bits_spent(writer))
+  } else {
+    // How many digits a number has says how many zeros pad it.
+    bits.add(:padding, writer.bits_spent(@wholes.counts))
+    bits.add(:digits, writer.bits_spent(@wholes.digits) + @steps.bits_spent(writer))
+  }
 }

@@ -53,3 +53,7 @@ pub inline fn PaddingModel.read(self, edit reader: Reader, edit bytes: [u8]) -> 
   bytes[used..].fill(pad.byte(@charset))
   used
 }
+
+pub fn PaddingModel.bits_spent(self, writer: Writer) -> F64 {
+  writer.bits_spent(@pads) + writer.bits_spent(@used.table)
+}

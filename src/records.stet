@@ -8,6 +8,7 @@ import ./fields { FieldModel, Form }
 import ./layouts { Charset, Field, Schema }
 import ./model { Model, Reader, Table, Writer }
 import ./range_coder { Corrupt }
+import ./report { Report, Section }
 
 // All text fields share 2^16 contexts, which take 2.5 MB. Only tests ask for fewer.
 const text_pool_bits = 16
@@ -84,6 +85,9 @@ pub type Compressor {
   state: RecordModel,
   writer: Writer,
   finder: ClueFinder,
+  input_size: Int = 0,
+  // How many records have taken each layout.
+  counts: List<Int>,
   // The layouts that fit the record that's being written.
   fitting: List<Size> = [],
 }
@@ -91,7 +95,14 @@ pub type Compressor {
 pub fn Compressor.new(take schema: Schema, pool_bits: Int = text_pool_bits) -> Compressor {
   var model = Model()
   state = RecordModel(edit model, schema, pool_bits)
-  Compressor { finder: ClueFinder(schema.shared_fields), schema, state, writer: Writer(model) }
+  counts = List.filled(schema.layouts.size, 0)
+  Compressor {
+    counts,
+    finder: ClueFinder(schema.shared_fields),
+    schema,
+    state,
+    writer: Writer(model),
+  }
 }
 
 pub fn Compressor.compress(edit self, block: [u8]) -> List<u8> {
@@ -99,6 +110,7 @@ pub fn Compressor.compress(edit self, block: [u8]) -> List<u8> {
   for record in block[..whole_size].chunks(@schema.record_size) { _ = @write(record) }
 
   @writer.put_plain(block[whole_size..])
+  @input_size += block.size
   @writer.finish_block()
 }
 
@@ -156,8 +168,34 @@ simd fn Compressor.write_layout(edit self, record: [u8], layout: Size) {
   @state.choice.write(edit @writer, record, layout)
   write_fields(edit @state.layouts[layout], edit @writer, record, @state.above)
   @state.above.copy_from(record)
+  @counts[layout] += 1
   @finder.learn(@schema.shared_fields, record, @state.choice.last_layout, layout)
   @state.choice.remember(layout)
+}
+
+pub fn Compressor.report(self, archive_size: Int) -> Report {
+  var sections: List<Section> = [@section("shared", @counts.sum(), @state.shared_fields)]
+  for index, layout in @schema.layouts {
+    sections.push(@section("layout {layout.name}", @counts[index], @state.layouts[index]))
+  }
+
+  clue: Text? = match @state.choice.current_clue() {
+    :last_layout => none
+    :shared_field(index) => @schema.shared_fields[index].name
+  }
+
+  Report {
+    input_size: @input_size,
+    archive_size,
+    record_size: @schema.record_size,
+    sections,
+    clue,
+    choice_bits: @writer.bits_spent(@state.openings) + @state.choice.bits_spent(@writer),
+  }
+}
+
+fn Compressor.section(self, name: Str, records: Int, run: [FieldModel]) -> Section {
+  Section { name, records, fields: run.map(field => field.cost(@writer)) }
 }
 
 pub type Expander { record_size: Size, state: RecordModel, reader: Reader }

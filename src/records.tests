@@ -1,3 +1,4 @@
+import codec
 import random
 import ./made_up
 
@@ -109,4 +110,50 @@ test "a damaged block is refused, and doesn't crash the expander" (seed: u64) {
   var coded = compressor.compress(block)
   coded[rng.below(coded.size)] ^= u8(rng.between(1, 255))
   expect expander.expand(coded, block.size) fails Corrupt {}
+}
+
+test "the report accounts for all of a block but the coder's last 32 to 64 bits" (seed: u64) {
+  var rng = random.new(seed)
+  schema = made_up.schema(edit rng)
+  var compressor = Compressor(schema, 6)
+  coded = compressor.compress(made_up.records(edit rng, schema, 30).join([]) + [7])
+  expect 31.9 < compressor.report(coded.size).framing_bits() < 64.1
+}
+
+// A part of a record that's made at random, and the bits that it holds.
+table Noise | field: Size | part: report.Part | bits: F64 {
+  sign      | 0           | :sign             | 2.0
+  digits    | 0           | :digits           | 13.3
+  date      | 1           | :date             | 8.4
+  letters   | 2           | :text             | 16.0
+  rubbish   | 3           | :rubbish          | 24.0
+}
+
+test "bits are charged to the field and the model that spent them" {
+  noise = each(Noise.all)
+  schema =
+    layouts.parse("record 21 ascii\nlayout a\nn packed 6\nd zoned 8 YYYYMMDD\nt text 4\nf filler 3")
+  var rng = random.new(1), block = List<u8>()
+  for serial in 0..3000 {
+    sign = if noise is :sign { "abcd".char_list()[rng.below(4)] } else { 'c' }
+    number = if noise is :digits { 10_000 + rng.below(10_000) } else { serial }
+    block.extend(codec.from_hex("{number.zero_pad(11)}{sign}") else panic("it's hex"))
+    day = if noise is :date { 100 * rng.between(1, 12) + rng.between(1, 28) } else { 101 }
+    block.extend("{20_000_000 + 10_000 * serial + day}")
+    block.extend(rng.bytes(4).map(byte => if noise is :letters { 0x40 + byte % 16 } else { 'x' }))
+    block.extend(if noise is :rubbish { rng.bytes(3) } else { [0, 0, 0] })
+  }
+
+  var compressor = Compressor(schema)
+  coded = compressor.compress(block)
+  for index, field in compressor.report(coded.size).sections[1].fields {
+    for part in report.Part.all {
+      bits = field.bits.of(part) / 3000.0
+      if index == noise.field and part == noise.part {
+        expect 0.9 * noise.bits < bits < 1.25 * noise.bits
+      } else {
+        expect bits < 1.0
+      }
+    }
+  }
 }

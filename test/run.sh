@@ -6,14 +6,14 @@ printf 'record 7\nlayout a\nn packed 4\nlayout b\nt text 7\n' > layouts
 
 # Any file comes back, even one that has no records in it. This one takes several blocks.
 head -c 700000 "$PROGRAM" > in
-"$PROGRAM" compress layouts in -o archive
+"$PROGRAM" compress -q layouts in -o archive
 "$PROGRAM" expand archive -o out
 cmp in out
 
-cat in | "$PROGRAM" compress layouts | "$PROGRAM" expand | cmp - in
+cat in | "$PROGRAM" compress -q layouts | "$PROGRAM" expand | cmp - in
 
 : > empty
-"$PROGRAM" compress layouts empty | "$PROGRAM" expand | cmp - empty
+"$PROGRAM" compress -q layouts empty | "$PROGRAM" expand | cmp - empty
 
 code=0
 head -c 1000 archive | "$PROGRAM" expand > out 2> err || code=$?

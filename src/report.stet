@@ -1,0 +1,101 @@
+// Says where an archive's bits went.
+import unicode
+
+// The kinds of model that a field's bits are spent in. `form` is for saying how a value is given,
+// and which one it repeats.
+pub type Part = form | padding | sign | date | digits | text | rubbish
+
+pub type Bits { by_part: [F64; 7] }
+
+pub fn Bits.new() -> Bits { Bits { by_part: [0.0; 7] } }
+pub fn Bits.add(edit self, part: Part, bits: F64) { @by_part[Int(part)] += bits }
+pub fn Bits.of(self, part: Part) -> F64 { @by_part[Int(part)] }
+pub fn Bits.total(self) -> F64 { @by_part.sum() }
+
+pub data FieldCost { name: Text, size: Size, bits: Bits }
+
+// The shared fields, or a layout's.
+pub data Section { name: Text, records: Int, fields: List<FieldCost> }
+
+pub fn Section.bits(self) -> F64 { @fields.sum(field => field.bits.total()) }
+
+pub data Report {
+  input_size: Int,
+  archive_size: Int,
+  record_size: Size,
+  // The shared fields come first.
+  sections: List<Section>,
+  // The field that gives the layout away, if one does.
+  clue: Text?,
+  choice_bits: F64,
+}
+
+pub fn Report.records(self) -> Int { @input_size / @record_size }
+pub fn Report.plain_records(self) -> Int { @records() - @sections[0].records }
+
+pub fn Report.plain_bits(self) -> F64 {
+  8.0 * F64(@input_size - @sections[0].records * @record_size)
+}
+
+// The archive's copy of the layouts, its checksums and the ends of its blocks.
+pub fn Report.framing_bits(self) -> F64 {
+  8.0 * F64(@archive_size) - @sections.sum(section => section.bits()) - @choice_bits - @plain_bits()
+}
+
+pub fn Report.text(self) -> Text {
+  var rows: List<List<Text>> = [["field", "bytes", "records", "bits", "each"]]
+  rows[0].append(Part.all.map(part => "{part.name}"))
+  for section in @sections {
+    if section.fields.is_empty() and section.records == 0 { continue }
+    rows.push(summary_row(section.name, section.records, section.bits()))
+    if section.records == 0 { continue }
+    for field in section.fields { rows.push(field_row(field, section.records)) }
+  }
+
+  rows.push(summary_row("choice of layout", @records(), @choice_bits))
+  rows.push(summary_row("plain bytes", @plain_records(), @plain_bits()))
+  rows.push(["framing", "", "", whole(@framing_bits())])
+  rows.push(summary_row("total", @records(), 8.0 * F64(@archive_size)))
+
+  alignments = List.filled_by(rows[0].size, at => {
+    if at == 0 { unicode.Align.left } else { :right }
+  })
+
+  "{unicode.format_table(rows, alignments)}\n{@closing_lines().join("\n")}"
+}
+
+fn Report.closing_lines(self) -> List<Text> {
+  var lines: List<Text> = ["{bytes(@input_size)} became {bytes(@archive_size)}."]
+  if @clue is some(name) {
+    lines.push("The best clue to a record's layout is its field {name}.")
+  } else if @sections.size > 2 and @sections[0].records > 0 {
+    lines.push("No field was a clearly better clue to a record's layout than the layout before it.")
+  }
+
+  left_over = @input_size % @record_size
+  if left_over > 0 {
+    lines.push("The input ends with {bytes(left_over)} of a record. Is the record size right?")
+  }
+
+  lines
+}
+
+fn summary_row(name: Str, records: Int, bits: F64) -> List<Text> {
+  [name, "", records.with_commas(), whole(bits), average(bits, records)]
+}
+
+fn field_row(field: FieldCost, records: Int) -> List<Text> {
+  total = field.bits.total()
+  start: List<Text> = ["  {field.name}", "{field.size}", "", whole(total), average(total, records)]
+  start + Part.all.map(part => average(field.bits.of(part), records))
+}
+
+fn average(bits: F64, records: Int) -> Text {
+  if bits == 0.0 or records == 0 { "" } else { (bits / F64(records)).to_fixed(2) }
+}
+
+fn whole(bits: F64) -> Text { bits.to_fixed(0).with_commas() }
+
+fn bytes(count: Int) -> Text {
+  if count == 1 { "1 byte" } else { "{count.with_commas()} bytes" }
+}

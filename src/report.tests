@@ -1,0 +1,41 @@
+fn cost(name: Str, size: Size, parts: [(Part, F64)]) -> FieldCost {
+  var bits = Bits()
+  for (part, spent) in parts { bits.add(part, spent) }
+  FieldCost { name, size, bits }
+}
+
+test "a report, worked by hand" {
+  report = Report {
+    input_size: 1003,
+    archive_size: 150,
+    record_size: 10,
+    sections: [
+      Section { name: "shared", records: 98, fields: [cost("type", 1, [(:form, 49.0)])] },
+      Section {
+        name: "layout pay",
+        records: 98,
+        fields: [cost("amount", 9, [(:padding, 98.0), (:sign, 49.0), (:digits, 490.0)])],
+      },
+      Section { name: "layout note", records: 0, fields: [cost("words", 9, [])] },
+    ],
+    clue: "type",
+    choice_bits: 25.0,
+  }
+
+  expect report.text() == """
+    field             bytes  records   bits   each  form  padding  sign  date  digits  text  rubbish
+    shared                        98     49   0.50
+      type                1              49   0.50  0.50
+    layout pay                    98    637   6.50
+      amount              9             637   6.50           1.00  0.50          5.00
+    layout note                    0      0
+    choice of layout             100     25   0.25
+    plain bytes                    2    184  92.00
+    framing                             305
+    total                        100  1,200  12.00
+
+    1,003 bytes became 150 bytes.
+    The best clue to a record's layout is its field type.
+    The input ends with 3 bytes of a record. Is the record size right?
+    """
+}
