@@ -1,3 +1,4 @@
+import random
 import ./layouts { Kind }
 
 fn field_of(kind: Kind, size: Int) -> Field { Field { name: "f", kind, start: 0, size } }
@@ -30,7 +31,8 @@ table Byte | value: u8 {
 fn forms_of(field: Field, rows: [(List<u8>, List<u8>)]) -> List<Form> {
   var model = Model()
   pool = model.add_pool(4)
-  fresh = FieldModel(edit model, field, :ebcdic, pool)
+  schema = Schema { record_size: field.size, charset: :ebcdic, shared_fields: [field], layouts: [] }
+  fresh = FieldModel(edit model, field, schema, pool)
   var writer = Writer(model), writing = copy fresh, forms = List<Form>()
   for (record, above) in rows {
     form = writing.write(edit writer, record, above, :repeat)
@@ -57,4 +59,23 @@ test "any values that fit come back" (kind: Kind, pairs: List<([Byte; 2], [Byte;
 test "a value is spelled out only if it isn't the last one or the one above" {
   rows: List<(List<u8>, List<u8>)> = [([1], [9]), ([1], [1]), ([2], [2]), ([2], [2]), ([2], [9])]
   expect forms_of(field_of(:filler, 1), rows) == [:spelled, :repeat, :above, :above, :repeat]
+}
+
+test "an earlier value is named by its slot, however many there are" {
+  rows = List.filled_by(600, at => (copy u16(at % 300 + 1).be_bytes()[..], List.filled(2, u8(0))))
+  forms = forms_of(field_of(:filler, 2), rows)
+  expect forms[..300].all(form => form is :spelled)
+  expect forms[300..] == List.filled_by(300, slot => Form.recent(slot))
+}
+
+test "a few scattered numbers are looked up, and numbers that fill a range are spelled out" {
+  (count, spacing) = each((200, 9973), (5000, 1))
+  var rng = random.new(1)
+  rows = List.filled_by(3000, _ => {
+    (copy u32(1 + spacing * rng.below(count)).be_bytes()[..], List.filled(4, u8(0)))
+  })
+
+  looked_up =
+    forms_of(field_of(:number(:binary), 4), rows)[2000..].count(form => form is :recent(_))
+  expect if spacing == 1 { looked_up < 20 } else { looked_up > 980 }
 }

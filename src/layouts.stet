@@ -31,6 +31,10 @@ pub data Schema {
   layouts: List<Layout>,
 }
 
+pub fn Schema.field_count(self) -> Size {
+  @shared_fields.size + @layouts.sum(layout => layout.fields.size)
+}
+
 pub table Problem | message: Str {
   no_record_size  | "the first line must be `record SIZE`"
   bad_size        | "a size must be from 1 to 32760 bytes"

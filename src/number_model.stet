@@ -151,7 +151,8 @@ inline fn NumberModel.value_of(self, amount: Int) -> Value {
   if @date is some(date) { date.format.digits_of(checked) else fail Corrupt {} } else { checked }
 }
 
-pub fn NumberModel.is_drifting(self) -> Bool { @trend.is_drifting() }
+// Roughly what it costs to spell a number out.
+pub fn NumberModel.typical_bits(self) -> Int { (@trend.near + 128) >> 8 }
 
 // The field has to be able to hold the bytes. `previous` is what it held last.
 pub simd fn NumberModel.write(self, edit writer: Writer, bytes: [u8], previous: [u8]) {
@@ -162,7 +163,7 @@ pub simd fn NumberModel.write(self, edit writer: Writer, bytes: [u8], previous: 
   }
 
   match @amount_of(number.value) {
-    some(amount) if @is_drifting() => {
+    some(amount) if @trend.is_drifting() => {
       @write_style(edit writer, if amount >= @trend.last { :step_up } else { :step_down })
       @steps.write(edit writer, (amount - @trend.last).abs())
     }
@@ -182,11 +183,11 @@ pub simd fn NumberModel.write(self, edit writer: Writer, bytes: [u8], previous: 
 }
 
 inline fn NumberModel.write_style(self, edit writer: Writer, style: Style) {
-  writer.put(@styles, Int(@is_drifting()), Int(style))
+  writer.put(@styles, Int(@trend.is_drifting()), Int(style))
 }
 
 pub simd fn NumberModel.read(self, edit reader: Reader, edit bytes: [u8], previous: [u8]) {
-  style = Style.all.get(reader.get(@styles, Int(@is_drifting()))) else fail Corrupt {}
+  style = Style.all.get(reader.get(@styles, Int(@trend.is_drifting()))) else fail Corrupt {}
   value = match style {
     :whole => @value_of(@wholes.read(edit reader))
     :step_up => @value_of(@trend.last + @steps.read(edit reader))

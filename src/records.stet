@@ -30,12 +30,10 @@ fn RecordModel.new(edit model: Model, schema: Schema, pool_bits: Int) -> RecordM
   pool = model.add_pool(pool_bits)
   RecordModel {
     openings: model.add_table(1, Opening.all.size),
-    shared_fields: schema.shared_fields.map(
-      field => FieldModel(edit model, field, schema.charset, pool)
-    ),
+    shared_fields: schema.shared_fields.map(field => FieldModel(edit model, field, schema, pool)),
     choice: ChoiceModel(edit model, schema),
     layouts: schema.layouts.map(layout => {
-      layout.fields.map(field => FieldModel(edit model, field, schema.charset, pool))
+      layout.fields.map(field => FieldModel(edit model, field, schema, pool))
     }),
     above: List.filled(schema.record_size, u8(0)),
   }

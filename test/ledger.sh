@@ -8,7 +8,7 @@ python3 "$example/make_ledger.py" 100000 > ledger 2> made
 "$PROGRAM" expand archive | cmp - ledger
 
 # The ledger is 10,000,000 bytes.
-test "$(wc -c < archive)" -lt 650000
+test "$(wc -c < archive)" -lt 520000
 
 # Each record took the layout that it was made in, and the spoiled ones were stored as plain bytes.
 records_in() { sed -n "s/^$1  *\([0-9,]*\) .*/\1/p" report | tr -d ,; }
