@@ -30,6 +30,9 @@ const year_days = 12 * 31
 
 // Returns the date's day number, or none if its digits aren't a date, as with 00000000.
 pub fn DateFormat.day_of(self, digits: Value) -> Value? {
+  // Every date comes back from its day number.
+  claim if result is some(day) { @digits_of(day) == digits }
+
   match self {
     :year_month_day => day_number(digits / 10_000, digits / 100 % 100, digits % 100)
     :year_day => if 1 <= digits % 1000 <= 366 {

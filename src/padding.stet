@@ -18,6 +18,10 @@ pub fn Pad.byte(self, charset: Charset) -> u8 {
 pub data Padding { pad: Pad, used: Size }
 
 pub inline fn padding_of(bytes: [u8], charset: Charset) -> Padding {
+  // Nothing but padding is left out.
+  claim result.used <= bytes.size
+  claim every at in result.used..bytes.size { bytes[at] == result.pad.byte(charset) }
+
   pad: Pad = match bytes.last() {
     some(0x00) => :low_values
     some(0xFF) => :high_values

@@ -43,8 +43,21 @@ fn all_fit(run: [Field], charset: Charset, record: [u8]) -> Bool {
   run.all(field => fields.fits(field, charset, record))
 }
 
+spec fn can_represent(schema: Schema, layout: Int, record: [u8]) -> Bool {
+  all_fit(schema.shared_fields, schema.charset, record)
+    and all_fit(schema.layouts[layout].fields, schema.charset, record)
+}
+
 // Lists the layouts that can represent the record.
 fn find_fitting(schema: Schema, record: [u8], edit fitting: List<Size>) {
+  claim every index in fitting {
+    index < schema.layouts.size and can_represent(schema, index, record)
+  }
+
+  claim every index in 0..schema.layouts.size {
+    if can_represent(schema, index, record) { fitting.has(index) }
+  }
+
   fitting.clear()
   if not all_fit(schema.shared_fields, schema.charset, record) { return }
   for index, layout in schema.layouts {
