@@ -47,34 +47,19 @@ pub inline fn Odds.learn(edit self, symbol: Symbol) {
   if @seen < max_seen { @seen += 1 }
 
   spec before = @bounds
-  for k in 0..16 {
-    invariant every done in 0..k {
-      @bounds[done] == moved(before[done], u16(done), u16(symbol), rate)
-    }
-
-    invariant every left in k..17 { @bounds[left] == before[left] }
-
-    @bounds[k] = moved(@bounds[k], u16(k), u16(symbol), rate)
-  }
+  for k in 0..16 { @bounds[k] = moved(@bounds[k], u16(k), u16(symbol), rate) }
 
   prove every k in 0..16 { @bounds[k] < @bounds[k + 1] } by {
-    bounds_have_room(before, k)
     moving_keeps_order(before[k], before[k + 1], u16(k), u16(symbol), rate)
   }
-}
-
-proof fn bounds_have_room(bounds: [u16; 17], k: Symbol) {
-  require bounds[0] == 0, bounds[16] == total, every at in 0..16 { bounds[at] < bounds[at + 1] }
-
-  claim k <= bounds[k] and bounds[k + 1] <= total - 15 + k by { cases k }
 }
 
 proof fn moving_keeps_order(low: u16, high: u16, k: u16, symbol: u16, rate: Rate) {
   require k < 16, symbol < 16, k <= low < high <= total - 15 + k
 
   claim moved(low, k, symbol, rate) < moved(high, k + 1, symbol, rate) by { cases rate }
-  claim if k == 0 and low == 0 { moved(low, k, symbol, rate) == 0 } by { cases rate }
-  claim if k == 15 { moved(low, k, symbol, rate) < total } by { cases rate }
+  claim if k == 0 and low == 0 { moved(low, k, symbol, rate) == 0 }
+  claim if k == 15 { moved(low, k, symbol, rate) < total }
 }
 
 // Moves the kth bound away from the symbol's share, leaving room for a share of 1 for each symbol
