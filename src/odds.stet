@@ -34,8 +34,14 @@ pub inline fn Odds.share(self, symbol: Symbol) -> Share {
 }
 
 pub inline fn Odds.symbol_at(self, point: Point) -> Symbol {
+  // The reader finds the symbol that the writer meant.
+  claim @bounds[result] <= point < @bounds[result + 1]
+
   var passed = u16(0)
   for k in 0..16 {
+    invariant passed <= k and @bounds[passed] <= point
+    invariant passed == k or point < @bounds[passed + 1] <= @bounds[k]
+
     passed += if @bounds[k + 1] <= u16(point) { 1 } else { 0 }
   }
 
