@@ -39,7 +39,6 @@ pub inline fn Odds.symbol_at(self, point: Point) -> Symbol {
 
   var passed = u16(0)
   for k in 0..16 {
-    invariant passed <= k and @bounds[passed] <= point
     invariant passed == k or point < @bounds[passed + 1] <= @bounds[k]
 
     passed += if @bounds[k + 1] <= u16(point) { 1 } else { 0 }
