@@ -69,3 +69,23 @@ test "an archive that has lost or repeated a whole frame is refused" {
 
   expect frames == 4
 }
+
+type Unplugged {}
+
+fn endless_blanks(edit given: Int, count: Size) -> List<u8> {
+  if given >= 40 { fail Unplugged {} }
+  given += count
+  List.filled(count, u8(0x40))
+}
+
+test "records stream through: each block is written before the next is read" {
+  var given = 0, archive = List<u8>(), output = List<u8>()
+  expect compress(
+    two_layouts,
+    n => endless_blanks(edit given, n),
+    bytes => archive.extend(bytes),
+    9,
+  ) fails Unplugged {}
+  expect expand_into(archive, edit output) fails :cut_short
+  expect output == List.filled(40, u8(0x40))
+}
