@@ -2,6 +2,7 @@
 
 ## Open questions
 - SPEC.md doesn't say when a layout "can represent" a record. Here it can if every field holds what its kind allows, so one invalid digit rules a layout out. If no layout is left, the whole record is stored as plain bytes.
+- A record has one overlaid area, which runs from the shared fields to its end. Fields after a COBOL REDEFINES have to be repeated in each layout, and two independent areas need a layout for each combination.
 - "Cheapest" is taken to mean the fewest bits for this record, given what has been learned from those before it. It doesn't look ahead, so where two layouts both fit, the cheaper one may not be the one that the record's author meant.
 
 ## Rules that must always hold
@@ -12,3 +13,12 @@
 5. A longer file takes no more memory.
 6. The report tells the truth: its bits add up to the archive's size, and each is charged to the field that spent it.
 7. A run that fails leaves my files as they were.
+
+## Other rules that a user would notice
+- Fields that begin every layout alike (the same name, kind and size) count as shared, so they can be the clue to the layout.
+- The clue is one whole shared field, or the layout of the last record that had one. It can change in the middle of a file, and the report names the one in use at the end.
+- If two layouts cost the same, the likelier one is taken.
+- Bytes after the last whole record are stored as plain bytes, and the report asks whether the record size is right.
+- Plain bytes take 8 bits each, so a file with the wrong layouts doesn't shrink.
+- `-o` won't name a file that the command line gives as an input, and `compress` won't write an archive to a terminal.
+- If `expand` is writing to standard output when it meets damage, the blocks before the damage have already been written, and they're right.
