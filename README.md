@@ -69,7 +69,7 @@ These are for a million records of the example ledger, which is 100 MB, on one c
 | bzip2 | 11.3 MB | 4 s |
 | gzip -9 | 15.9 MB | 13 s |
 
-Memory depends on the layouts, at up to about 200 KB a field, and not on the file's length. The ledger took under 10 MB, at 500 KB and at 5 GB. A record that fits several layouts is priced in each, so many layouts that fit everything are slow.
+Memory depends on the layouts, at up to about 200 KB a field, and not on the file's length. The ledger took about 10 MB, whether it was 500 KB or 5 GB long. A record that fits several layouts is priced in each, so many layouts that fit everything are slow.
 
 ## What's proved, and what isn't
 Proved:
