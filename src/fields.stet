@@ -65,9 +65,15 @@ pub type FieldModel {
   has_repeated: Bool = false,
 }
 
-pub fn FieldModel.new(edit model: Model, field: Field, schema: Schema, pool: Pool) -> FieldModel {
+pub fn FieldModel.new(
+  edit model: Model,
+  field: Field,
+  schema: Schema,
+  pool: Pool,
+  slot_limit: Size,
+) -> FieldModel {
   charset = schema.charset
-  recents = Recents(field.size, schema.field_count())
+  recents = Recents(field.size, schema.field_count(), slot_limit)
   (forms, slots) = (model.add_table(64), model.add_tree(recents.capacity))
   speller: Speller = match field.kind {
     :text => :text(PaddingModel(edit model, charset, field.size), TextModel(edit model, pool))

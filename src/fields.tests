@@ -28,11 +28,11 @@ table Byte | value: u8 {
 }
 
 // Checks that the values come back, and returns their forms. Each has the record above it.
-fn forms_of(field: Field, rows: [(List<u8>, List<u8>)]) -> List<Form> {
+fn forms_of(field: Field, rows: [(List<u8>, List<u8>)], slots: Size = 4096) -> List<Form> {
   var model = Model()
   pool = model.add_pool(4)
   schema = Schema { record_size: field.size, charset: :ebcdic, shared_fields: [field], layouts: [] }
-  fresh = FieldModel(edit model, field, schema, pool)
+  fresh = FieldModel(edit model, field, schema, pool, slots)
   var writer = Writer(model), writing = copy fresh, forms = List<Form>()
   for (record, above) in rows {
     form = writing.write(edit writer, record, above, :repeat)
@@ -66,6 +66,19 @@ test "an earlier value is named by its slot, however many there are" {
   forms = forms_of(field_of(:filler, 2), rows)
   expect forms[..300].all(form => form is :spelled)
   expect forms[300..] == List.filled_by(300, slot => Form.recent(slot))
+}
+
+test "when the slots run out, values are replaced, and the new ones are named by the same slots" {
+  slots = each(2, 12, 13, 17)
+  var rng = random.new(1)
+
+  // The values come from a window that slides on, so each is used for a while and then never again.
+  rows = List.filled_by(2000, at => {
+    (copy u16(1 + at / 8 + rng.below(slots)).be_bytes()[..], List.filled(2, u8(0)))
+  })
+
+  late_forms = forms_of(field_of(:filler, 2), rows, slots)[1000..]
+  for slot in 0..slots { expect late_forms.has(:recent(slot)) }
 }
 
 test "a few scattered numbers are looked up, and numbers that fill a range are spelled out" {

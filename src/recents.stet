@@ -2,7 +2,7 @@
 // value replaces one that hasn't been used for a while (the "clock" policy).
 import xxh { xxh64 }
 
-const max_slots = 4096
+pub const max_slots = 4096
 const max_value_bytes = 1 << 17
 
 // All fields together have about this many slots at most.
@@ -23,9 +23,9 @@ pub type Recents {
   index: List<[u16; 2]>,
 }
 
-pub fn Recents.new(value_size: Size, field_count: Size) -> Recents {
+pub fn Recents.new(value_size: Size, field_count: Size, slot_limit: Size = max_slots) -> Recents {
   capacity =
-    max(min(max_slots, min(max_value_bytes / value_size, max_total_slots / field_count)), 1)
+    max(min(slot_limit, min(max_value_bytes / value_size, max_total_slots / field_count)), 1)
   buckets = 2 << u64(capacity - 1).bit_width()
   Recents { value_size, capacity, index: List.filled(buckets, [u16(0); 2]) }
 }

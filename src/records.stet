@@ -8,10 +8,16 @@ import ./fields { FieldModel, Form }
 import ./layouts { Charset, Field, Schema }
 import ./model { Model, Reader, Table, Writer }
 import ./range_coder { Corrupt }
+import ./recents
 import ./report { Report, Section }
 
-// All text fields share 2^16 contexts, which take 2.5 MB. Only tests ask for fewer.
-const text_pool_bits = 16
+// How much the models remember. The format fixes this, and only tests ask for less.
+pub data Room {
+  // All text fields share 2^16 contexts, which take 2.5 MB.
+  text_pool_bits: Int = 16,
+  // The most recent values that a field keeps.
+  slots: Size = recents.max_slots,
+}
 
 // `new_clue` is followed by the clue's number, and then goes on like `laid_out`.
 type Opening = laid_out | plain | new_clue
@@ -26,14 +32,16 @@ type RecordModel {
   above: List<u8>,
 }
 
-fn RecordModel.new(edit model: Model, schema: Schema, pool_bits: Int) -> RecordModel {
-  pool = model.add_pool(pool_bits)
+fn RecordModel.new(edit model: Model, schema: Schema, room: Room) -> RecordModel {
+  pool = model.add_pool(room.text_pool_bits)
   RecordModel {
     openings: model.add_table(1, Opening.all.size),
-    shared_fields: schema.shared_fields.map(field => FieldModel(edit model, field, schema, pool)),
+    shared_fields: schema.shared_fields.map(
+      field => FieldModel(edit model, field, schema, pool, room.slots)
+    ),
     choice: ChoiceModel(edit model, schema),
     layouts: schema.layouts.map(layout => {
-      layout.fields.map(field => FieldModel(edit model, field, schema, pool))
+      layout.fields.map(field => FieldModel(edit model, field, schema, pool, room.slots))
     }),
     above: List.filled(schema.record_size, u8(0)),
   }
@@ -103,9 +111,9 @@ pub type Compressor {
   fitting: List<Size> = [],
 }
 
-pub fn Compressor.new(take schema: Schema, pool_bits: Int = text_pool_bits) -> Compressor {
+pub fn Compressor.new(take schema: Schema, room: Room = Room {}) -> Compressor {
   var model = Model()
-  state = RecordModel(edit model, schema, pool_bits)
+  state = RecordModel(edit model, schema, room)
   counts = List.filled(schema.layouts.size, 0)
   Compressor {
     counts,
@@ -211,9 +219,9 @@ fn Compressor.section(self, name: Str, records: Int, run: [FieldModel]) -> Secti
 
 pub type Expander { record_size: Size, state: RecordModel, reader: Reader }
 
-pub fn Expander.new(schema: Schema) -> Expander {
+pub fn Expander.new(schema: Schema, room: Room = Room {}) -> Expander {
   var model = Model()
-  state = RecordModel(edit model, schema, text_pool_bits)
+  state = RecordModel(edit model, schema, room)
   Expander { record_size: schema.record_size, state, reader: Reader(model) }
 }
 

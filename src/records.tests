@@ -2,13 +2,17 @@ import codec
 import random
 import ./made_up
 
+// With so little room, a few hundred records fill the models and push old things out of them.
+fn small_room(edit rng: random.Rng) -> Room {
+  Room { text_pool_bits: rng.between(1, 8), slots: rng.between(1, 20) }
+}
+
 test "every record comes back, whatever the layouts" (seed: u64) {
   var rng = random.new(seed)
-  schema = made_up.schema(edit rng)
-  var compressor = Compressor(schema), expander = Expander(schema)
-  for is_last in [false, true] {
-    var block = made_up.records(edit rng, schema, 20).join([])
-    if is_last { block.extend(rng.bytes(rng.below(schema.record_size))) }
+  (schema, room) = (made_up.schema(edit rng), small_room(edit rng))
+  var compressor = Compressor(schema, room), expander = Expander(schema, room)
+  file = made_up.records(edit rng, schema, 600).join([]) + rng.bytes(rng.below(schema.record_size))
+  for block in file.chunks(schema.record_size * rng.between(1, 200)) {
     expect expander.expand(compressor.compress(block), block.size) == block
   }
 }
@@ -30,7 +34,7 @@ test "unusual signs and blanks fit, and an invalid digit doesn't" {
 test "a record that was made for a layout is never stored as plain bytes" (seed: u64) {
   var rng = random.new(seed)
   schema = made_up.schema(edit rng)
-  var compressor = Compressor(schema)
+  var compressor = Compressor(schema, small_room(edit rng))
   for layout in 0..schema.layouts.size {
     expect compressor.write(made_up.record(edit rng, schema, layout)) is not none
   }
@@ -47,7 +51,7 @@ fn true_price(compressor: Compressor, record: [u8], layout: Size) -> F64 {
 test "each record takes the cheapest layout that it fits" (seed: u64) {
   var rng = random.new(seed)
   schema = made_up.schema(edit rng)
-  var compressor = Compressor(schema, 6)
+  var compressor = Compressor(schema, small_room(edit rng))
   for record in made_up.records(edit rng, schema, 20) {
     var prices = Map<Int, F64>()
     for index, layout in schema.layouts {
@@ -106,7 +110,8 @@ test "a damaged block is refused, and doesn't crash the expander" (seed: u64) {
   var rng = random.new(seed)
   schema = made_up.schema(edit rng)
   block = made_up.records(edit rng, schema, 20).join([])
-  var compressor = Compressor(schema), expander = Expander(schema)
+  room = small_room(edit rng)
+  var compressor = Compressor(schema, room), expander = Expander(schema, room)
   var coded = compressor.compress(block)
   coded[rng.below(coded.size)] ^= u8(rng.between(1, 255))
   expect expander.expand(coded, block.size) fails Corrupt {}
@@ -115,7 +120,7 @@ test "a damaged block is refused, and doesn't crash the expander" (seed: u64) {
 test "the report accounts for all of a block but the coder's last 32 to 64 bits" (seed: u64) {
   var rng = random.new(seed)
   schema = made_up.schema(edit rng)
-  var compressor = Compressor(schema, 6)
+  var compressor = Compressor(schema, small_room(edit rng))
   coded = compressor.compress(made_up.records(edit rng, schema, 30).join([]) + [7])
   expect 31.9 < compressor.report(coded.size).framing_bits() < 64.1
 }
