@@ -1,0 +1,109 @@
+#!/usr/bin/env python3
+"""Runs long made-up files through the built program, with its models at their real size."""
+import datetime
+import os
+import random
+import subprocess
+import zlib
+
+PROGRAM = os.environ["PROGRAM"]
+HERE = os.path.dirname(os.path.abspath(__file__))
+
+DATE_PATTERNS = {
+    "YYYYMMDD": "%Y%m%d", "CYYMMDD": "1%y%m%d", "YYMMDD": "%y%m%d",
+    "YYYYDDD": "%Y%j", "CYYDDD": "1%y%j", "YYDDD": "%y%j",
+    "MMDDYYYY": "%m%d%Y", "MMDDYY": "%m%d%y", "DDMMYYYY": "%d%m%Y", "DDMMYY": "%d%m%y",
+}
+NUMBER_KINDS = ["packed", "zoned", "binary"]
+
+# A field keeps 4,096 recent values at most, and fewer if they're wide.
+MAX_SLOTS = 4096
+
+
+def value(kind, size, date, key):
+    """Returns the field's bytes for a key. Keys that are near each other give near dates."""
+    scrambled = key * 0x9E3779B97F4A7C15 % 2**64
+    number = scrambled >> key % 60
+    if date and key % 50:
+        day = datetime.date(2000, 1, 1) + datetime.timedelta(key)
+        number = int(day.strftime(DATE_PATTERNS[date]))
+
+    if kind == "packed":
+        return bytes.fromhex(str(number).zfill(2 * size)[1 - 2 * size:] + "ABCDEF"[key % 6])
+    if kind == "zoned":
+        digits = str(number).zfill(size)[-size:].encode("cp037")
+        return digits[:-1] + bytes([0xA0 + 16 * (key % 6) + number % 10])
+    if kind == "binary":
+        return ((-number if key % 7 == 0 else number) % 256**size).to_bytes(size, "big")
+
+    start = f"ITEM {key}".encode("cp037") if kind == "text" else scrambled.to_bytes(8, "big")
+    if key % 97 == 0:
+        start *= size // 9
+    return start[:size].ljust(size, bytes([[0x40, 0x00, 0xFF][key % 3]]))
+
+
+def describe(layouts):
+    lines = [f"record {max(sum(size for _, size, _ in fields) for fields in layouts)}"]
+    for index, fields in enumerate(layouts):
+        lines += [f"layout l{index}"] + [f"f {kind} {size} {date}" for kind, size, date in fields]
+    return "\n".join(lines)
+
+
+def run(*arguments, given=None):
+    return subprocess.run([PROGRAM, *arguments], input=given, stdout=subprocess.PIPE, check=True).stdout
+
+
+def compress(layouts, records):
+    with open("layouts", "w") as file:
+        file.write(describe(layouts))
+    return run("compress", "-q", "layouts", given=records)
+
+
+def random_layouts(rng):
+    dates = [(rng.choice(NUMBER_KINDS), rng.randint(8, 9), date) for date in DATE_PATTERNS]
+    others = [(kind, rng.randint(4, 20), "") for kind in NUMBER_KINDS + ["text", "filler"]]
+    wide = [(rng.choice(NUMBER_KINDS + ["text", "filler"]), rng.choice([40, 300]), "")]
+    fields = dates + others + wide
+    rng.shuffle(fields)
+    return [fields[:8], fields[8:]]
+
+
+def random_records(rng, layouts, count):
+    """Keys move on through more values than there are slots, and often go back to an old one."""
+    buffer = bytearray(max(sum(size for _, size, _ in fields) for fields in layouts))
+    made = bytearray()
+    for serial in range(count):
+        at = 0
+        for kind, size, date in rng.choice(layouts):
+            key = max(serial - rng.choice([0, 0, 3, rng.randrange(2 * MAX_SLOTS)]), 0)
+            buffer[at:at + size] = value(kind, size, date, key)
+            at += size
+        if rng.random() < 0.01:
+            buffer[rng.randrange(len(buffer))] = rng.randrange(256)
+        made += buffer
+    return bytes(made) + rng.randbytes(rng.randrange(len(buffer)))
+
+
+for seed in range(6):
+    rng = random.Random(seed)
+    layouts = random_layouts(rng)
+    records = random_records(rng, layouts, 8 * MAX_SLOTS)
+    assert run("expand", given=compress(layouts, records)) == records, f"seed {seed}"
+
+# Both sides would agree on a changed rule for replacing values, but old archives wouldn't expand.
+# Version 1 wrote this one from `replacing_records`, by `compress(REPLACING, …)`.
+REPLACING = [[("text", 12, ""), ("text", 300, ""), ("packed", 5, "DDMMYYYY"), ("zoned", 7, "CYYDDD")]]
+
+
+def replacing_records():
+    for serial in range(2 * MAX_SLOTS):
+        key = serial - zlib.crc32(b"%d" % serial) % serial if serial % 16 == 1 else serial
+        yield b"".join([
+            f"{key:<12}".encode("cp037"),
+            f"{key // 8:<300}".encode("cp037"),
+            value(*REPLACING[0][2], serial // 16),
+            value(*REPLACING[0][3], serial // 16),
+        ])
+
+
+assert run("expand", f"{HERE}/version1_replacing.ovld") == b"".join(replacing_records())
