@@ -1,6 +1,7 @@
 // Codes one field of each record. A value that has been seen is referred to, and any other is
 // spelled out by the models for the field's kind.
 import ./byte_models { EchoModel, TextModel }
+import ./kinds
 import ./layouts { Charset, Field, Schema }
 import ./model { Model, Pool, Reader, Table, Tree, Writer }
 import ./number_model { NumberModel }
@@ -12,6 +13,8 @@ import ./report { Bits, FieldCost }
 
 // Whether the field can represent what the record has there.
 pub inline fn fits(field: Field, charset: Charset, record: [u8]) -> Bool {
+  claim result == kinds.field_holds(field, charset, record)
+
   bytes = field.bytes_in(record)
   match field.kind {
     :text => is_text(bytes[..padding_of(bytes, charset).used], charset)

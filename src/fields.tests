@@ -1,5 +1,6 @@
 import random
 import ./layouts { Kind }
+import ./made_up
 
 fn field_of(kind: Kind, size: Int) -> Field { Field { name: "f", kind, start: 0, size } }
 
@@ -14,6 +15,15 @@ test "text is printable characters, and then any one kind of padding" {
 test "filler and binary numbers can hold anything" (bytes: [u8; 4], charset: Charset) {
   expect fits(field_of(:filler, 4), charset, bytes)
   expect fits(field_of(:number(:binary), 4), charset, bytes)
+}
+
+test "every pair of bytes fits just the kinds that it looks like" {
+  kind = each(Kind.text, :number(:packed), :number(:zoned))
+  (field, charset) = (field_of(kind, 2), each(Charset.all))
+  for pair in 0..=0xFFFF {
+    bytes = u16(pair).be_bytes()
+    expect fits(field, charset, bytes) == made_up.looks_fitting(field, charset, bytes)
+  }
 }
 
 // Few enough bytes that values often fit, repeat and match the record above.

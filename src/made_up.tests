@@ -1,4 +1,6 @@
-// Makes up schemas and records for the tests, without any help from the code that codes them.
+// Makes up schemas and records for the tests, and says which fit, without any help from the code
+// that codes them.
+import codec
 import random
 import ./layouts { Charset, Field, Schema }
 
@@ -130,4 +132,38 @@ pub fn records(edit rng: random.Rng, of: Schema, count: Int) -> List<List<u8>> {
   }
 
   made
+}
+
+// Judges the field as a person would from a dump.
+pub fn looks_fitting(field: Field, charset: Charset, record: [u8]) -> Bool {
+  var pairs = record[field.start..field.start + field.size].map(byte => codec.hex([byte]))
+  dump = pairs.join("")
+  (space, delete, zone, signs) = match charset {
+    :ebcdic => ("40", "ff", "f", "abcdef")
+    :ascii => ("20", "7f", "3", "37")
+  }
+
+  last = pairs[field.size - 1]
+  if last == space or last == "00" or last == "ff" {
+    while pairs.last() == last { _ = pairs.pop() }
+    if pairs.is_empty() { return true }
+  }
+
+  match field.kind {
+    :filler | :number(:binary) => true
+    :text => pairs.all(pair => pair >= space and pair != delete)
+    :number(:packed) =>
+      dump.bytes[..dump.size - 1].all(c => c.is_digit()) and not last[1].is_digit()
+    :number(:zoned) => {
+      dump.bytes.chunks(2).all(pair => pair[1].is_digit())
+        and dump.bytes[..dump.size - 2].chunks(2).all(pair => pair[0] == zone[0])
+        and signs.bytes.has(last[0])
+    }
+  }
+}
+
+pub fn fitting_layouts(of: Schema, record: [u8]) -> List<Int> {
+  List.filled_by(of.layouts.size, layout => layout).filter(layout => {
+    (of.shared_fields + of.layouts[layout].fields).all(f => looks_fitting(f, of.charset, record))
+  })
 }

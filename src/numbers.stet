@@ -1,4 +1,5 @@
 // Turns the bytes of a packed, zoned or binary field into a number, and back.
+import ./kinds
 import ./layouts { Charset, Storage }
 
 // Fifteen digits fill eight packed bytes, and their count fits in a nibble.
@@ -22,6 +23,8 @@ pub table number_size_limit(storage: Storage) -> Int {
 // Whether every digit, zone and sign is valid.
 pub inline fn is_valid(storage: Storage, charset: Charset, bytes: [u8]) -> Bool {
   require bytes.size >= 1
+
+  claim result == kinds.is_number(bytes, storage, charset)
 
   (leading, last) = (bytes[..bytes.size - 1], bytes[bytes.size - 1])
   match storage {

@@ -1,4 +1,5 @@
 // The bytes that fill out a field, and a model of how many there are.
+import ./kinds
 import ./layouts { Charset }
 import ./model { Model, Reader, Table, Tree, Writer }
 import ./range_coder { Corrupt }
@@ -21,6 +22,11 @@ pub inline fn padding_of(bytes: [u8], charset: Charset) -> Padding {
   // Nothing but padding is left out.
   claim result.used <= bytes.size
   claim every at in result.used..bytes.size { bytes[at] == result.pad.byte(charset) }
+
+  // All of the padding is found.
+  claim every at in 0..bytes.size {
+    kinds.is_padded_from(bytes, charset, at) == (at >= result.used)
+  }
 
   pad: Pad = match bytes.last() {
     some(0x00) => :low_values

@@ -5,6 +5,7 @@
 import ./choice { ChoiceModel }
 import ./clues { ClueFinder }
 import ./fields { FieldModel, Form }
+import ./kinds { can_represent, field_holds }
 import ./layouts { Charset, Field, Schema }
 import ./model { Model, Reader, Table, Writer }
 import ./range_coder { Corrupt }
@@ -48,20 +49,14 @@ fn RecordModel.new(edit model: Model, schema: Schema, room: Room) -> RecordModel
 }
 
 fn all_fit(run: [Field], charset: Charset, record: [u8]) -> Bool {
-  run.all(field => fields.fits(field, charset, record))
-}
+  claim result == every field in run { field_holds(field, charset, record) }
 
-spec fn can_represent(schema: Schema, layout: Int, record: [u8]) -> Bool {
-  all_fit(schema.shared_fields, schema.charset, record)
-    and all_fit(schema.layouts[layout].fields, schema.charset, record)
+  run.all(field => fields.fits(field, charset, record))
 }
 
 // Lists the layouts that can represent the record.
 fn find_fitting(schema: Schema, record: [u8], edit fitting: List<Size>) {
-  claim every index in fitting {
-    index < schema.layouts.size and can_represent(schema, index, record)
-  }
-
+  claim every index in fitting { can_represent(schema, index, record) }
   claim every index in 0..schema.layouts.size {
     if can_represent(schema, index, record) { fitting.has(index) }
   }
@@ -135,6 +130,13 @@ pub fn Compressor.compress(edit self, block: [u8]) -> List<u8> {
 
 // Returns the layout that the record took, or none if it fits none.
 simd fn Compressor.write(edit self, record: [u8]) -> Size? {
+  // A record is stored as plain bytes exactly when no layout can represent it.
+  claim Compressor.write_plain.calls.size == Int(result is none)
+  claim if result is some(layout) { can_represent(old @schema, layout, record) }
+  claim if result is none {
+    every layout in 0..@schema.layouts.size { not can_represent(@schema, layout, record) }
+  }
+
   find_fitting(@schema, record, edit @fitting)
   if @fitting.is_empty() {
     @write_plain(record)
@@ -166,6 +168,8 @@ simd fn Compressor.write_shared(edit self, record: [u8]) {
 }
 
 simd fn Compressor.cheapest_layout(edit self, record: [u8]) -> Size {
+  claim (old @fitting).has(result)
+
   if @fitting.size == 1 { return @fitting[0] }
 
   // The likeliest layout is priced first, so that the trials of the others can stop early.

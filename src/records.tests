@@ -54,10 +54,8 @@ test "each record takes the cheapest layout that it fits" (seed: u64) {
   var compressor = Compressor(schema, small_room(edit rng))
   for record in made_up.records(edit rng, schema, 20) {
     var prices = Map<Int, F64>()
-    for index, layout in schema.layouts {
-      if (schema.shared_fields + layout.fields).all(f => fields.fits(f, schema.charset, record)) {
-        prices[index] = true_price(compressor, record, index)
-      }
+    for layout in made_up.fitting_layouts(schema, record) {
+      prices[layout] = true_price(compressor, record, layout)
     }
 
     chosen = compressor.write(record)
