@@ -16,6 +16,10 @@ const powers_of_ten: List<Int> = List.filled_by(numbers.max_digits + 1, place =>
 
 // Returns 0 for 0.
 inline fn digit_count(value: Value) -> DigitCount {
+  // No digit is left out, and no leading zero is counted.
+  claim value < Int(10).power(result)
+  claim if result > 0 { value >= Int(10).power(result - 1) }
+
   at_least = (u64(value).bit_width() * 1233) >> 12  // 1233 / 4096 is just under log10(2).
   at_least + Int(value >= powers_of_ten[at_least])
 }

@@ -50,20 +50,37 @@ table is_zoned_sign(charset: Charset, zone: u8) -> Bool {
 pub inline fn parse(storage: Storage, bytes: [u8]) -> Number {
   require 1 <= bytes.size <= number_size_limit(storage)
 
+  claim is_written_as(result, storage, bytes)
+
   (leading, last) = (bytes[..bytes.size - 1], Int(bytes[bytes.size - 1]))
   var value = 0
   match storage {
     :packed => {
-      for byte in leading { value = 100 * value + 10 * Int(byte >> 4) + Int(byte & 15) }
+      for at, byte in leading {
+        invariant value == leading_value(:packed, 0, bytes[..at])
+
+        value = 100 * value + 10 * Int(byte >> 4) + Int(byte & 15)
+      }
+
       Number { value: 10 * value + (last >> 4), sign: last & 15 }
     }
     :zoned => {
-      for byte in bytes { value = 10 * value + Int(byte & 15) }
+      for at, byte in bytes {
+        invariant value == leading_value(:zoned, 0, bytes[..at])
+
+        value = 10 * value + Int(byte & 15)
+      }
+
       Number { value, sign: last >> 4 }
     }
     :binary => {
       sign = Int(bytes[0] >> 7)
-      for byte in bytes { value = 256 * value + Int(byte ^ complement_mask(sign)) }
+      for at, byte in bytes {
+        invariant value == leading_value(:binary, sign, bytes[..at])
+
+        value = 256 * value + Int(byte ^ complement_mask(sign))
+      }
+
       Number { value, sign }
     }
   }
@@ -73,6 +90,13 @@ pub inline fn parse(storage: Storage, bytes: [u8]) -> Number {
 pub inline fn print(storage: Storage, charset: Charset, number: Number, edit bytes: [u8]) -> Bool {
   require bytes.size >= 1
 
+  // If the number came from valid bytes of this size, those are the bytes that it prints.
+  claim every source: List<u8> {
+    if source.size == bytes.size and is_source(source, number, storage, charset) {
+      result and bytes == source
+    }
+  }
+
   last = bytes.size - 1
   var left = u64(number.value)
   match storage {
@@ -80,6 +104,12 @@ pub inline fn print(storage: Storage, charset: Charset, number: Number, edit byt
       bytes[last] = (u8(left % 10) << 4) | u8(number.sign)
       left /= 10
       for at in reverse 0..last {
+        invariant every source: List<u8> {
+          if source.size == bytes.size and is_source(source, number, storage, charset) {
+            left == leading_value(:packed, 0, source[..at]) and bytes[at..] == source[at..]
+          }
+        }
+
         bytes[at] = (u8(left % 100 / 10) << 4) | u8(left % 10)
         left /= 100
       }
@@ -88,11 +118,23 @@ pub inline fn print(storage: Storage, charset: Charset, number: Number, edit byt
       bytes[last] = (u8(number.sign) << 4) | u8(left % 10)
       left /= 10
       for at in reverse 0..last {
+        invariant every source: List<u8> {
+          if source.size == bytes.size and is_source(source, number, storage, charset) {
+            left == leading_value(:zoned, 0, source[..at]) and bytes[at..] == source[at..]
+          }
+        }
+
         bytes[at] = (charset.digit_zone << 4) | u8(left % 10)
         left /= 10
       }
     }
-    :binary => for at in reverse 0..=last {
+    :binary => for at in reverse 0..bytes.size {
+      invariant every source: List<u8> {
+        if source.size == bytes.size and is_source(source, number, storage, charset) {
+          left == leading_value(:binary, number.sign, source[..at]) and bytes[at..] == source[at..]
+        }
+      }
+
       bytes[at] = u8(left % 256) ^ complement_mask(number.sign)
       left /= 256
     }
@@ -103,4 +145,50 @@ pub inline fn print(storage: Storage, charset: Charset, number: Number, edit byt
 
 fn complement_mask(sign: Nibble) -> u8 {
   if sign == 0 { 0 } else { 0xFF }
+}
+
+// The rest of this file is only for the proofs.
+
+// A valid number's bytes come back exactly from its value and sign, whatever was there before.
+pub fn prints_what_it_parsed(
+  storage: Storage,
+  charset: Charset,
+  bytes: [u8],
+  edit printed: [u8],
+) -> Bool {
+  proved require 1 <= bytes.size <= number_size_limit(storage) and printed.size == bytes.size
+  proved require kinds.is_number(bytes, storage, charset)
+  claim never panics
+  claim result and printed == bytes
+
+  number = parse(storage, bytes)
+  print(storage, charset, number, edit printed)
+}
+
+// The value of a number's first bytes, if a packed one's sign isn't among them.
+spec fn leading_value(storage: Storage, sign: Int, bytes: [u8]) -> Int {
+  claim result >= 0
+
+  last = bytes.last() else return 0
+  before = leading_value(storage, sign, bytes[..bytes.size - 1])
+  match storage {
+    :packed => 100 * before + 10 * (last / 16) + last % 16
+    :zoned => 10 * before + last % 16
+    :binary => 256 * before + if sign == 0 { last } else { 255 - last }
+  }
+}
+
+spec fn is_written_as(number: Number, storage: Storage, bytes: [u8]) -> Bool {
+  last = bytes.last() else return false
+  match storage {
+    :packed => number.sign == last % 16
+      and number.value == 10 * leading_value(:packed, 0, bytes[..bytes.size - 1]) + last / 16
+    :zoned => number.sign == last / 16 and number.value == leading_value(:zoned, 0, bytes)
+    :binary =>
+      number.sign == bytes[0] / 128 and number.value == leading_value(:binary, number.sign, bytes)
+  }
+}
+
+spec fn is_source(bytes: [u8], number: Number, storage: Storage, charset: Charset) -> Bool {
+  kinds.is_number(bytes, storage, charset) and is_written_as(number, storage, bytes)
 }
