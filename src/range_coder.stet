@@ -2,6 +2,7 @@
 //
 // The coder keeps a 64-bit window on one long number, and moves the window 32 bits at a time, so
 // most symbols touch no bytes at all.
+part proofs/range_coder
 
 pub const total_bits = 15
 pub const total = 1 << total_bits
@@ -18,35 +19,53 @@ pub data Share { start: Int, end: Int } where 0 <= start < end <= total
 pub data Corrupt {}
 
 pub type Encoder { low: u64 = 0, range: u64 = u64.max_value(), output: List<u8> = [] }
+  claim @range >= min_range
+  // There's always room for a carry.
+  claim big_endian(@output) * window + @low + @range <= pow256(@output.size) * window
 
-pub fn Encoder.new() -> Encoder { Encoder {} }
+pub fn Encoder.new() -> Encoder {
+  claim result.interval() == interval_of([])
+
+  Encoder {}
+}
 
 pub inline fn Encoder.put(edit self, share: Share) {
+  claim never panics
+  claim @interval() == (old self).interval().after(share)
+
   unit = @range >> total_bits
   offset = unit * u64(share.start)
   @low = @low +% offset
-  if @low < offset { carry(edit @output) }
+  if @low < offset and not carry(edit @output) { panic("there's always room for a carry") }
 
   @range = unit * u64(share.end - share.start)
   if @range < min_range {
+    proof four_more_bytes(@output, big_endian_bytes(Int(@low >> 32), 4))
     @output.put_be32(u32(@low >> 32))
     @low = @low <<% 32
     @range <<= 32
   }
 }
 
-// Adds one to the number that has been written so far.
-fn carry(edit output: [u8]) {
+// Adds one to the number that has been written so far. Returns false if it was all ones.
+fn carry(edit output: [u8]) -> Bool {
+  claim big_endian(old output) + 1 == if result { big_endian(output) } else { pow256(output.size) }
+
   for at in reverse 0..output.size {
+    proof one_is_added(old output, output.with_item_at(at, output[at] +% 1), at)
     output[at] = output[at] +% 1
-    if output[at] != 0 { return }
+    if output[at] != 0 { return true }
   }
 
-  panic("the range never reaches past the one that the coder started with")
+  false
 }
 
 // Returns the coded bytes, and starts again.
 pub fn Encoder.finish(edit self) -> List<u8> {
+  claim (old self).interval().ends_as(result)
+  claim @interval() == interval_of([])
+
+  proof eight_more_bytes(@output, big_endian_bytes(Int(@low), 8))
   @output.put_be64(@low)
   replace(edit self, Encoder {}).output
 }
@@ -55,6 +74,9 @@ pub fn Encoder.finish(edit self) -> List<u8> {
 pub type Decoder { input: List<u8>, at: Size, code: u64, range: u64 }
 
 pub fn Decoder.new(take input: List<u8>) -> Decoder {
+  claim fails == (input.size < 8)
+  claim if succeeds { result.input == input and result.follows(interval_of([])) }
+
   code = input.be64(0) else fail Corrupt {}
   Decoder { input, at: 8, code, range: u64.max_value() }
 }
