@@ -68,14 +68,34 @@ fn find_fitting(schema: Schema, record: [u8], edit fitting: List<Size>) {
   }
 }
 
-// Writes all that depends on the record's layout to a trial, but stops once that costs `limit`.
-simd fn RecordModel.try_layout(self, edit trial: Writer, layout: Size, record: [u8], limit: F64) {
-  @choice.write(edit trial, record, layout)
-  var form: Form = :spelled
-  for field in @layouts[layout] {
-    if trial.trial_bits >= limit { return }
-    form = field.write(edit trial, record, @above, form)
-  }
+// What a record would cost in a layout. `choice_bits` is the part that names the layout, so it's
+// less for a likelier one.
+data Quote { layout: Size, bits: F64, choice_bits: F64 }
+
+fn Quote.beats(self, other: Quote) -> Bool {
+  @bits < other.bits or (@bits == other.bits and @choice_bits < other.choice_bits)
+}
+
+// Prices all that depends on the record's layout, but stops once that's more than `limit`.
+simd fn RecordModel.quote(
+  self,
+  edit writer: Writer,
+  layout: Size,
+  record: [u8],
+  limit: F64,
+) -> Quote {
+  var choice_bits = 0.0
+  bits = writer.price((edit trial) => {
+    @choice.write(edit trial, record, layout)
+    choice_bits = trial.trial_bits
+    var form: Form = :spelled
+    for field in @layouts[layout] {
+      if trial.trial_bits > limit { break }
+      form = field.write(edit trial, record, @above, form)
+    }
+  })
+
+  Quote { layout, bits, choice_bits }
 }
 
 simd fn write_fields(edit run: [FieldModel], edit writer: Writer, record: [u8], above: [u8]) {
@@ -178,13 +198,13 @@ simd fn Compressor.cheapest_layout(edit self, record: [u8]) -> Size {
   })
 
   @fitting.swap(0, likeliest else panic("some layouts fit"))
-  var cheapest = @fitting[0], lowest = F64.infinity()
-  for layout in @fitting {
-    price = @writer.price((edit trial) => @state.try_layout(edit trial, layout, record, lowest))
-    if price < lowest { (cheapest, lowest) = (layout, price) }
+  var best = @state.quote(edit @writer, @fitting[0], record, F64.infinity())
+  for layout in @fitting[1..] {
+    quote = @state.quote(edit @writer, layout, record, best.bits)
+    if quote.beats(best) { best = quote }
   }
 
-  cheapest
+  best.layout
 }
 
 simd fn Compressor.write_layout(edit self, record: [u8], layout: Size) {

@@ -40,20 +40,26 @@ test "a record that was made for a layout is never stored as plain bytes" (seed:
   }
 }
 
-// Returns the bits that the record takes in this layout, by really writing it with a copy.
-fn true_price(compressor: Compressor, record: [u8], layout: Size) -> F64 {
+// Returns the bits that the record takes in this layout, and those of them that name the layout. It
+// really writes the record, with a copy.
+fn true_price(compressor: Compressor, record: [u8], layout: Size) -> (F64, F64) {
   var copied = copy compressor
   copied.write_shared(record)
+  (before, choice_before) =
+    (copied.writer.all_bits_spent(), copied.state.choice.bits_spent(copied.writer))
   copied.write_layout(record, layout)
-  copied.writer.all_bits_spent() - compressor.writer.all_bits_spent()
+  (
+    copied.writer.all_bits_spent() - before,
+    copied.state.choice.bits_spent(copied.writer) - choice_before,
+  )
 }
 
-test "each record takes the cheapest layout that it fits" (seed: u64) {
+test "each record takes the cheapest layout that it fits, or the likelier of two" (seed: u64) {
   var rng = random.new(seed)
   schema = made_up.schema(edit rng)
   var compressor = Compressor(schema, small_room(edit rng))
-  for record in made_up.records(edit rng, schema, 20) {
-    var prices = Map<Int, F64>()
+  for record in made_up.records(edit rng, schema, 200) {
+    var prices = Map<Int, (F64, F64)>()
     for layout in made_up.fitting_layouts(schema, record) {
       prices[layout] = true_price(compressor, record, layout)
     }
@@ -62,6 +68,36 @@ test "each record takes the cheapest layout that it fits" (seed: u64) {
     expect (chosen is none) == prices.is_empty()
     if chosen is some(layout) { expect prices.all((_, price) => prices[layout] <= price) }
   }
+}
+
+// Has the field learn from these forms, numbered as repeat, above and spelled, and keep its value.
+fn teach(edit writer: Writer, field: FieldModel, held: u8, forms: [Int]) {
+  for form in forms {
+    (value, above) = [(held, u8(7)), (7, 7), (7, 8)][form]
+    _ = field.write(edit writer, [value], [above], :spelled)
+  }
+}
+
+test "if two layouts cost the same, the likelier is taken, even where a third is likeliest" {
+  (likelier, has_third) = (each(0, 1), each(false, true))
+  third = if has_third { "layout c\nc filler 1" } else { "" }
+  var compressor =
+    Compressor(layouts.parse("record 1\nlayout a\na filler 1\nlayout b\nb filler 1\n{third}"))
+
+  // The choice and the fields' forms learn the same odds. A zero is the form 1 in layout 0, and the
+  // form 0 in layout 1, so what either saves on the choice it loses on its field.
+  lesson = [likelier] + List.filled(if has_third { 2 } else { 0 }, 2)
+  edit state = compressor.state
+  state.layouts[0][0].remember([9], :spelled)
+  for layout in lesson { state.choice.write(edit compressor.writer, [0], layout) }
+  teach(edit compressor.writer, state.layouts[0][0], 9, lesson)
+  teach(edit compressor.writer, state.layouts[1][0], 0, lesson)
+  if has_third {
+    teach(edit compressor.writer, state.layouts[2][0], 0, List.filled(50, 2))
+  }
+
+  expect true_price(compressor, [0], 0).0 == true_price(compressor, [0], 1).0
+  expect compressor.write([0]) == likelier
 }
 
 test "where both fit, digits take the numeric layout and words take the text one" {
