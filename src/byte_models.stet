@@ -16,6 +16,8 @@ inline fn low_key(history: u64, high: Int) -> u64 { (high_key(history) << 4) | u
 inline fn low_context(history: u64, high: Int) -> Int { 16 * Int(history & 15) + high }
 
 pub simd fn TextModel.write(self, edit writer: Writer, text: [u8]) {
+  claim writer.carries_on_from(old writer)
+
   var history = u64(0)
   for byte in text {
     (high, low) = (Int(byte >> 4), Int(byte & 15))
@@ -62,6 +64,8 @@ inline fn echo_low_context(guess: u8, was_right: Bool, high: Int) -> Int {
 
 pub simd fn EchoModel.write(self, edit writer: Writer, bytes: [u8], guesses: [u8]) {
   require guesses.size >= bytes.size
+
+  claim writer.carries_on_from(old writer)
 
   var was_right = true
   for at, byte in bytes {

@@ -113,6 +113,8 @@ pub simd fn FieldModel.write(
   record_above: [u8],
   neighbor: Form,
 ) -> Form {
+  claim writer.carries_on_from(old writer)
+
   (bytes, above) = (@field.bytes_in(record), @field.bytes_in(record_above))
   form = @form_for(bytes, above)
   writer.put(@forms, @form_context(neighbor), form.symbol())

@@ -1,5 +1,7 @@
 // All that the coder has learned, as tables of odds. A Writer and a Reader that start with the
 // same Model, and see the same symbols, learn the same things.
+part proofs/model
+
 import ./odds { Odds, Symbol }
 import ./range_coder { Corrupt, Decoder, Encoder, Share, total }
 
@@ -51,8 +53,10 @@ inline fn Model.inherit(edit self, key: Key, parent: Int) {
   @cells[key.at] = Cell { odds: @cells[parent].odds.renewed(), tag: key.tag }
 }
 
+type Price = F32 where it >= 0.0
+
 // The bits that a symbol takes, by the size of its share.
-const prices: List<F32> = List.filled_by(total + 1, size => F32((F64(total) / F64(size)).log2()))
+const prices: List<Price> = List.filled_by(total + 1, size => F32((F64(total) / F64(size)).log2()))
 
 pub type Writer {
   model: Model,
@@ -70,6 +74,8 @@ pub fn Writer.new(take model: Model) -> Writer {
 }
 
 pub inline fn Writer.put(edit self, table: Table, context: Int, symbol: Symbol) {
+  claim @carries_on_from(old self)
+
   cell = table.cell_for(context)
   @save_for_undo(cell)
   @put_in(cell, table, symbol)
@@ -78,6 +84,8 @@ pub inline fn Writer.put(edit self, table: Table, context: Int, symbol: Symbol) 
 // Codes a symbol by the key's odds. The table's context stands in for a key that's new, and so it
 // learns only from young keys.
 pub inline fn Writer.put_keyed(edit self, key: Key, table: Table, context: Int, symbol: Symbol) {
+  claim @carries_on_from(old self)
+
   parent = table.cell_for(context)
   @save_for_undo(key.at)
   if @model.cells[key.at].tag != key.tag { @model.inherit(key, parent) }
@@ -90,9 +98,18 @@ pub inline fn Writer.put_keyed(edit self, key: Key, table: Table, context: Int, 
 }
 
 inline fn Writer.put_in(edit self, cell: Int, table: Table, symbol: Symbol) {
+  claim if (old self).can_undo(cell) { @carries_on_from(old self) }
+
   edit odds = @model.cells[cell].odds
   share = odds.share(symbol)
   odds.learn(symbol)
+  proof change_is_undone(old @model.cells, @undo, cell, @model.cells[cell])
+  @spend(table, share)
+}
+
+inline fn Writer.spend(edit self, table: Table, share: Share) {
+  claim @carries_on_from(old self)
+
   bits = F64(prices[share.end - share.start])
   if @is_trial {
     @trial_bits += bits
@@ -106,12 +123,16 @@ inline fn Writer.save_for_undo(edit self, cell: Int) {
   if @is_trial { @undo.push((cell, @model.cells[cell])) }
 }
 
-// Returns the bits that `write` would take, and leaves the writer as it was.
-pub inline fn Writer.price(edit self, write: fn(edit Writer)) -> F64 {
-  @is_trial = true
-  write(edit self)
-  @is_trial = false
+// Until `end_trial`, symbols are only priced.
+pub inline fn Writer.start_trial(edit self) { @is_trial = true }
+
+// Undoes the trial, and returns its bits.
+pub inline fn Writer.end_trial(edit self) -> F64 {
+  claim identical(result, old @trial_bits)
+  claim @is_at_rest() and identical(@untried(), (old self).untried())
+
   while @undo.pop() is some((cell, saved)) { @model.cells[cell] = saved }
+  @is_trial = false
   replace(edit @trial_bits, 0.0)
 }
 
@@ -187,6 +208,8 @@ pub fn Model.add_tree(edit self, limit: Size) -> Tree {
 pub inline fn Tree.write(self, edit writer: Writer, number: Int) {
   require 0 <= number < @limit
 
+  claim writer.carries_on_from(old writer)
+
   var node = 0
   for place in reverse 0..@nibbles {
     nibble = (number >> (4 * place)) & 15
@@ -210,6 +233,8 @@ pub inline fn Tree.read(self, edit reader: Reader) -> Size {
 // These two learn separately for each `subject`, which should be a hash.
 pub inline fn Tree.write_keyed(self, edit writer: Writer, pool: Pool, subject: u64, number: Int) {
   require 0 <= number < @limit
+
+  claim writer.carries_on_from(old writer)
 
   var node = 0
   for place in reverse 0..@nibbles {

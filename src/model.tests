@@ -67,7 +67,9 @@ test "a trial gives the true price, and leaves no trace" (before: List<Step>, st
   p.write(edit writer, before)
 
   untried = copy writer
-  price = writer.price((edit trial) => p.write(edit trial, modeled))
+  writer.start_trial()
+  p.write(edit writer, modeled)
+  price = writer.end_trial()
   expect writer == untried
 
   p.write(edit writer, modeled)

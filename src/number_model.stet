@@ -43,6 +43,8 @@ inline fn context_after(digit: Int, is_first: Bool) -> Int {
 }
 
 simd fn Magnitudes.write(self, edit writer: Writer, value: Value) {
+  claim writer.carries_on_from(old writer)
+
   count = digit_count(value)
   writer.put(@counts, 0, count)
 
@@ -160,6 +162,8 @@ pub fn NumberModel.typical_bits(self) -> Int { (@trend.near + 128) >> 8 }
 
 // The field has to be able to hold the bytes. `previous` is what it held last.
 pub simd fn NumberModel.write(self, edit writer: Writer, bytes: [u8], previous: [u8]) {
+  claim writer.carries_on_from(old writer)
+
   number = @number_in(bytes) else {
     @write_style(edit writer, :blank)
     _ = @blanks.write(edit writer, bytes)

@@ -2,6 +2,8 @@
 //
 // A record is its opening, and then either its plain bytes, or its shared fields, the number of
 // its layout and that layout's fields. That number is coded by what the current clue says.
+part proofs/records
+
 import ./choice { ChoiceModel }
 import ./clues { ClueFinder }
 import ./fields { FieldModel, Form }
@@ -84,21 +86,86 @@ simd fn RecordModel.quote(
   record: [u8],
   limit: F64,
 ) -> Quote {
-  var choice_bits = 0.0
-  bits = writer.price((edit trial) => {
-    @choice.write(edit trial, record, layout)
-    choice_bits = trial.trial_bits
-    var form: Form = :spelled
-    for field in @layouts[layout] {
-      if trial.trial_bits > limit { break }
-      form = field.write(edit trial, record, @above, form)
-    }
-  })
+  // It leaves no trace, or the expander would learn something else.
+  claim if (old writer).is_at_rest() { identical(writer, old writer) }
+  claim result.layout == layout
+  claim if (old writer).is_at_rest() and @full_quote(old writer, layout, record) is some(full) {
+    result.choice_bits == full.choice_bits and is_bits_or_past(result.bits, full.bits, limit)
+  }
 
-  Quote { layout, bits, choice_bits }
+  writer.start_trial()
+  @choice.write(edit writer, record, layout)
+  choice_bits = writer.trial_bits
+  try_fields(@layouts[layout], edit writer, record, @above, limit)
+  Quote { layout, bits: writer.end_trial(), choice_bits }
+}
+
+inline fn try_fields(run: [FieldModel], edit trial: Writer, record: [u8], above: [u8], limit: F64) {
+  claim trial.carries_on_from(old trial)
+  claim if (old trial).is_trying()
+      and bits_after(run, old trial, record, above, :spelled) is some(bits) {
+    is_bits_or_past(trial.trial_bits, bits, limit)
+  }
+
+  spec whole = bits_after(run, trial, record, above, :spelled)
+  var form: Form = :spelled
+  for at, field in run {
+    invariant if whole is not none {
+      identical(whole, bits_after(run[at..], trial, record, above, form))
+    }
+
+    if trial.trial_bits > limit { return }
+    form = field.write(edit trial, record, above, form)
+  }
+}
+
+// Returns the cheapest of the layouts that fit, which it may reorder.
+simd fn RecordModel.cheapest(
+  self,
+  edit writer: Writer,
+  edit fitting: [Size],
+  record: [u8],
+) -> Size {
+  claim (old fitting).has(result) and is_permutation(fitting, old fitting)
+  claim if (old writer).is_at_rest() {
+    identical(writer, old writer) and @is_cheapest(result, old fitting, old writer, record)
+  }
+
+  if fitting.size == 1 { return fitting[0] }
+
+  // The likeliest layout is priced first, so that the trials of the others can stop early.
+  likeliest = fitting.find_min_by(layout => @choice_bits(edit writer, layout, record))
+  fitting.swap(0, likeliest else panic("some layouts fit"))
+  var best = @quote(edit writer, fitting[0], record, F64.infinity())
+  for at in 1..fitting.size {
+    invariant if (old writer).is_at_rest() { identical(writer, old writer) }
+    invariant if (old writer).is_at_rest() and @can_quote(fitting, old writer, record) {
+      @full_quote(old writer, best.layout, record) is some(full)
+        and full.bits == best.bits
+        and full.choice_bits == best.choice_bits
+        and every k in 0..at {
+          is_no_worse(best, @full_quote(old writer, fitting[k], record))
+        }
+    }
+
+    quote = @quote(edit writer, fitting[at], record, best.bits)
+    if quote.beats(best) { best = quote }
+  }
+
+  best.layout
+}
+
+inline fn RecordModel.choice_bits(self, edit writer: Writer, layout: Size, record: [u8]) -> F64 {
+  claim if (old writer).is_at_rest() { identical(writer, old writer) }
+
+  writer.start_trial()
+  @choice.write(edit writer, record, layout)
+  writer.end_trial()
 }
 
 simd fn write_fields(edit run: [FieldModel], edit writer: Writer, record: [u8], above: [u8]) {
+  claim writer.carries_on_from(old writer)
+
   var form: Form = :spelled
   for edit field in run {
     form = field.write(edit writer, record, above, form)
@@ -125,6 +192,7 @@ pub type Compressor {
   // The layouts that fit the record that's being written.
   fitting: List<Size> = [],
 }
+  claim @writer.is_at_rest()
 
 pub fn Compressor.new(take schema: Schema, room: Room = Room {}) -> Compressor {
   var model = Model()
@@ -157,6 +225,11 @@ simd fn Compressor.write(edit self, record: [u8]) -> Size? {
     every layout in 0..@schema.layouts.size { not can_represent(@schema, layout, record) }
   }
 
+  // It's written in the cheapest layout that can represent it, or the likelier of two.
+  claim before Compressor.write_layout(compressor, written, layout) {
+    written == record and compressor.should_take(layout, record)
+  }
+
   find_fitting(@schema, record, edit @fitting)
   if @fitting.is_empty() {
     @write_plain(record)
@@ -165,7 +238,7 @@ simd fn Compressor.write(edit self, record: [u8]) -> Size? {
 
   // The shared fields go first, as what's learned from them can change a layout's price.
   @write_shared(record)
-  layout = @cheapest_layout(record)
+  layout = @state.cheapest(edit @writer, edit @fitting, record)
   @write_layout(record, layout)
   layout
 }
@@ -185,26 +258,6 @@ simd fn Compressor.write_shared(edit self, record: [u8]) {
   }
 
   write_fields(edit @state.shared_fields, edit @writer, record, @state.above)
-}
-
-simd fn Compressor.cheapest_layout(edit self, record: [u8]) -> Size {
-  claim (old @fitting).has(result)
-
-  if @fitting.size == 1 { return @fitting[0] }
-
-  // The likeliest layout is priced first, so that the trials of the others can stop early.
-  likeliest = @fitting.find_min_by(layout => {
-    @writer.price((edit trial) => @state.choice.write(edit trial, record, layout))
-  })
-
-  @fitting.swap(0, likeliest else panic("some layouts fit"))
-  var best = @state.quote(edit @writer, @fitting[0], record, F64.infinity())
-  for layout in @fitting[1..] {
-    quote = @state.quote(edit @writer, layout, record, best.bits)
-    if quote.beats(best) { best = quote }
-  }
-
-  best.layout
 }
 
 simd fn Compressor.write_layout(edit self, record: [u8], layout: Size) {

@@ -1,0 +1,86 @@
+// What a layout costs, for the claims that the cheapest is taken. This prices every field, on a
+// copy of the writer, so it relies on no stopping early and no undoing.
+part of records
+
+spec fn Compressor.should_take(self, layout: Size, record: [u8]) -> Bool {
+  can_represent(@schema, layout, record)
+    and (every other in @fitting { can_represent(@schema, other, record) })
+    and (every other in 0..@schema.layouts.size {
+      if can_represent(@schema, other, record) { @fitting.has(other) }
+    })
+    and @state.is_cheapest(layout, @fitting, @writer, record)
+}
+
+spec fn RecordModel.is_cheapest(
+  self,
+  layout: Size,
+  among: [Size],
+  writer: Writer,
+  record: [u8],
+) -> Bool {
+  if @can_quote(among, writer, record) {
+    @full_quote(writer, layout, record) is some(chosen)
+      and every other in among { is_no_worse(chosen, @full_quote(writer, other, record)) }
+  } else {
+    true
+  }
+}
+
+spec fn is_no_worse(chosen: Quote, other: Quote?) -> Bool {
+  other is some(rival)
+    and chosen.bits <= rival.bits
+    and (chosen.bits < rival.bits or chosen.choice_bits <= rival.choice_bits)
+}
+
+spec fn RecordModel.can_quote(self, among: [Size], writer: Writer, record: [u8]) -> Bool {
+  every layout in among { @full_quote(writer, layout, record) is not none }
+}
+
+// These are none if the writing would panic.
+spec fn RecordModel.full_quote(self, writer: Writer, layout: Size, record: [u8]) -> Quote? {
+  if layout >= @layouts.size { return none }
+  trial = try with_choice(@choice, writer, record, layout)
+  bits = try bits_after(@layouts[layout], trial, record, @above, :spelled)
+  Quote { layout, bits, choice_bits: trial.trial_bits }
+}
+
+spec fn bits_after(
+  run: [FieldModel],
+  trial: Writer,
+  record: [u8],
+  above: [u8],
+  neighbor: Form,
+) -> F64? {
+  decreases run.size
+  claim if trial.is_trying() and result is some(bits) { bits >= trial.trial_bits }
+
+  field = run.first() else return trial.trial_bits
+  (next, form) = try with_field(field, trial, record, above, neighbor)
+  bits_after(run[1..], next, record, above, form)
+}
+
+fn with_choice(choice: ChoiceModel, writer: Writer, record: [u8], layout: Size) -> Writer? {
+  var trial = copy writer
+  trial.start_trial()
+  choice.write(edit trial, record, layout)
+  trial
+}
+
+fn with_field(
+  field: FieldModel,
+  trial: Writer,
+  record: [u8],
+  above: [u8],
+  neighbor: Form,
+) -> (Writer, Form)? {
+  claim if result is some((next, _)) { next.carries_on_from(trial) }
+
+  var next = copy trial
+  form = field.write(edit next, record, above, neighbor)
+  (next, form)
+}
+
+// A trial that stops early has already shown that the layout costs more than the limit.
+spec fn is_bits_or_past(found: F64, bits: F64, limit: F64) -> Bool {
+  found == bits or limit < found <= bits
+}
