@@ -22,8 +22,15 @@ pub type Recents {
   // The last two slots that were filled for each hash. They may have been filled again since.
   index: List<[u16; 2]>,
 }
+  // However many values pass through, it never holds more than its slots have room for.
+  claim @is_used.size <= @capacity and @values.size == @is_used.size * @value_size
+  claim every method {
+    @capacity == old @capacity and @value_size == old @value_size and @index.size == old @index.size
+  }
 
 pub fn Recents.new(value_size: Size, field_count: Size, slot_limit: Size = max_slots) -> Recents {
+  claim result.capacity * value_size <= max(131_072, value_size)
+
   capacity =
     max(min(slot_limit, min(max_value_bytes / value_size, max_total_slots / field_count)), 1)
   buckets = 2 << u64(capacity - 1).bit_width()
