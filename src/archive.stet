@@ -40,16 +40,26 @@ fn Frame.write_to<E>(self, write: fn([u8]) fails E) -> Size fails E {
   bytes.size
 }
 
-fn read_frame<E>(read: fn(Size) -> List<u8> fails E) -> Frame fails E | Damage {
-  head = read(frame_head_size)
-  if head.size < frame_head_size { fail Damage.cut_short }
-  if head.load_be32(12) != crc32(0, head[..12]) { fail Damage.corrupt }
+// Anyone can make a head's checksum match, so its sizes still can't be trusted.
+data Head { size: Size, payload_size: Size, checksum: u32 }
 
-  (size, payload_size) = (head.load_be32(0), head.load_be32(4))
-  if size > max_block_size { fail Damage.corrupt }
-  payload = read(payload_size)
-  if payload.size < payload_size { fail Damage.cut_short }
-  Frame { size, checksum: head.load_be32(8), payload }
+fn read_head<E>(read: fn(Size) -> List<u8> fails E) -> Head fails E | Damage {
+  head = read_exactly(read, frame_head_size)
+  if head.load_be32(12) != crc32(0, head[..12]) { fail Damage.corrupt }
+  Head { size: head.load_be32(0), payload_size: head.load_be32(4), checksum: head.load_be32(8) }
+}
+
+fn read_exactly<E>(read: fn(Size) -> List<u8> fails E, count: Size) -> List<u8> fails E | Damage {
+  bytes = read(count)
+  if bytes.size < count { fail Damage.cut_short }
+  bytes
+}
+
+// Reads any frame but the first.
+fn read_frame<E>(read: fn(Size) -> List<u8> fails E) -> Frame fails E | Damage {
+  Head { size, payload_size, checksum } = read_head(read)
+  if size > max_block_size or payload_size > records.max_coded_size(size) { fail Damage.corrupt }
+  Frame { size, checksum, payload: read_exactly(read, payload_size) }
 }
 
 // `read(n)` returns the next n bytes of the input, or fewer at its end.
@@ -81,8 +91,8 @@ pub fn compress<E>(
 // Writes each block only after its checksum has matched.
 pub fn expand<E>(read: fn(Size) -> List<u8> fails E, write: fn([u8]) fails E) fails E | Damage {
   if read(magic.size) != magic { fail Damage.not_an_archive }
-  first = read_frame(read)
-  var expander = Expander(schema_in(first)), checksum = first.checksum
+  first = read_head(read)
+  var expander = Expander(read_schema(read, first)), checksum = first.checksum
   loop {
     Frame { size, checksum: expected, payload } = read_frame(read)
     if size == 0 {
@@ -99,8 +109,10 @@ pub fn expand<E>(read: fn(Size) -> List<u8> fails E, write: fn([u8]) fails E) fa
   if not read(1).is_empty() { fail Damage.trailing_bytes }
 }
 
-fn schema_in(frame: Frame) -> Schema fails Damage {
-  if frame.size != 0 or frame.checksum != crc32(0, frame.payload) { fail :corrupt }
-  text = frame.payload.utf8() else fail :corrupt
-  layouts.parse(text) catch _ { fail :corrupt }
+fn read_schema<E>(read: fn(Size) -> List<u8> fails E, head: Head) -> Schema fails E | Damage {
+  if head.size != 0 { fail Damage.corrupt }
+  payload = read_exactly(read, head.payload_size)
+  if head.checksum != crc32(0, payload) { fail Damage.corrupt }
+  text = payload.utf8() else fail Damage.corrupt
+  layouts.parse(text) catch _ { fail Damage.corrupt }
 }

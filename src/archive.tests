@@ -1,3 +1,6 @@
+import random
+import ./made_up
+
 const two_layouts = "record 4\nkind text 1\nlayout a\nn packed 3\nlayout b\nt text 3"
 const sample = [u8(0xC1), 0x01, 0x23, 0x4C, 0xC2, 0xC8, 0xC9, 0x40, 0xC1, 0x0A, 0x00, 0x0C, 0xC1]
 
@@ -61,13 +64,116 @@ test "an archive that has lost or repeated a whole frame is refused" {
   var at: Size = magic.size, frames = 0
   while at < archive.size {
     start = at
-    _ = read_frame(n => next_bytes(archive, edit at, n))
+    head = read_head(n => next_bytes(archive, edit at, n))
+    at += head.payload_size
     expect refusal(concat([archive[..start], archive[at..]])) is not none
     expect refusal(concat([archive[..at], archive[start..]])) is not none
     frames += 1
   }
 
   expect frames == 4
+}
+
+// The rest of these archives are forged: each head's own checksum is right.
+fn head(size: Int, payload_size: Int, checksum: u32) -> List<u8> {
+  start = concat([u32(size).be_bytes(), u32(payload_size).be_bytes(), checksum.be_bytes()])
+  concat([start, crc32(0, start).be_bytes()])
+}
+
+fn frame(size: Int, checksum: u32, payload: [u8]) -> List<u8> {
+  concat([head(size, payload.size, checksum), payload])
+}
+
+fn opening(text: [u8]) -> List<u8> { concat([magic, frame(0, crc32(0, text), text)]) }
+
+fn ending(text: [u8], records: [u8]) -> List<u8> { frame(0, crc32(crc32(0, text), records), []) }
+
+fn coded_sample() -> List<u8> {
+  var compressor = Compressor(layouts.parse(two_layouts))
+  compressor.compress(sample)
+}
+
+// Returns an archive whose one block says that it holds `records`.
+fn forged(text: [u8], records: [u8], payload: [u8]) -> List<u8> {
+  block = frame(records.size, crc32(crc32(0, text), records), payload)
+  concat([opening(text), block, ending(text, records)])
+}
+
+expect expanded(forged(two_layouts, sample, coded_sample())) == sample
+
+test "a block that expands to other records than its checksum's isn't written" {
+  var output = List<u8>()
+  archive = forged(two_layouts, sample.reversed(), coded_sample())
+  expect expand_into(archive, edit output) fails :corrupt
+  expect output.is_empty()
+}
+
+test "a size that no compressor writes is refused before its payload is read" {
+  start = opening(two_layouts)
+  for size in [max_block_size + 1, 1 << 31, 0xFFFF_FFFF] {
+    expect refusal(start + head(size, 8, 0)) == :corrupt
+  }
+
+  for size in [0, 1, max_block_size] {
+    expect refusal(start + head(size, 40 * size + 8, 0)) == :cut_short
+    expect refusal(start + head(size, 40 * size + 9, 0)) == :corrupt
+    expect refusal(start + head(size, 0xFFFF_FFFF, 0)) == :corrupt
+  }
+}
+
+test "a block whose size isn't its payload's is refused" {
+  for size in 1..3 * sample.size {
+    if size == sample.size { continue }
+
+    // These aren't zeros, since the same payload really does code the sample and one more zero.
+    records = sample + List.filled(2 * sample.size, u8(1))
+    expect refusal(forged(two_layouts, records[..size], coded_sample())) == :corrupt
+  }
+
+  for size in 0..8 {
+    expect refusal(forged(two_layouts, sample, coded_sample()[..size])) == :corrupt
+  }
+}
+
+test "the first frame can't have records, and the last can't have a payload" {
+  checksum = crc32(0, two_layouts)
+  first = concat([magic, frame(4, checksum, two_layouts)])
+  expect refusal(first + ending(two_layouts, [])) == :corrupt
+  expect refusal(opening(two_layouts) + frame(0, checksum, [0])) == :corrupt
+}
+
+test "layouts that `compress` would refuse are damage" {
+  text: Str = each(
+    "",
+    "record 4",
+    "record 0\nlayout a",
+    "record 32761\nlayout a",
+    "record 4\nlayout a\nn packed 0",
+    "record 4\nlayout a\nn packed 5",
+    "record 4\nlayout a\nn text 99999999999999999999999",
+    "record 4\nk text 4\nlayout a\nn text 1",
+    "record 4\nlayout a\nlayout a",
+  )
+
+  expect refusal(opening(text) + ending(text, [])) == :corrupt
+}
+
+expect refusal(opening(concat([two_layouts, " #", [0xFF]]))) == :corrupt
+
+test "a forged block is refused without a crash, whatever the layouts" (seed: u64) {
+  var rng = random.new(seed)
+  text = made_up.layouts_text(edit rng)
+  schema = layouts.parse(text)
+  records = made_up.records(edit rng, schema, 30).join([])
+  var compressor = Compressor(schema)
+  coded = compressor.compress(records)
+  for _ in 0..4 {
+    payload = coded[..rng.below(coded.size - 8)] + made_up.noise(edit rng, rng.between(8, 200))
+    expect refusal(forged(text, rng.bytes(records.size), payload)) == :corrupt
+  }
+
+  // The block is sound, but it was coded for other layouts.
+  expect refusal(forged(made_up.layouts_text(edit rng), rng.bytes(records.size), coded)) == :corrupt
 }
 
 type Unplugged {}

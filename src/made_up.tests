@@ -167,3 +167,10 @@ pub fn fitting_layouts(of: Schema, record: [u8]) -> List<Int> {
     (of.shared_fields + of.layouts[layout].fields).all(f => looks_fitting(f, of.charset, record))
   })
 }
+
+// Returns bytes to forge a block with. Runs of zeros and ones lead to the symbols at the two ends,
+// however unlikely they are.
+pub fn noise(edit rng: random.Rng, size: Size) -> List<u8> {
+  (run_byte, odds) = ([u8(0x00), 0xFF][rng.below(2)], rng.float())
+  rng.bytes(size).map(byte => if rng.chance(odds) { run_byte } else { byte })
+}

@@ -101,3 +101,22 @@ test "a field can't hold an invalid digit, or a part that's blank" {
   expect not can_hold(:packed, :ebcdic, [0x12, 0x40])
   expect not can_hold(:zoned, :ebcdic, [0x40, 0xF1])
 }
+
+test "a number that no writer codes is refused" {
+  // Each is a style, a count of digits, and one digit for all of the places.
+  (style, count, digit) = each((5, 1, 1), (0, 4, 1), (0, 1, 10), (0, 2, 1), (2, 1, 1), (4, 1, 1))
+  var model = Model()
+  number = NumberModel(edit model, :packed, :ebcdic, 1, none)
+  var writer = Writer(model), reader = Reader(model), bytes = [u8(0)], context = 0
+  writer.put(number.styles, 0, style)
+  magnitudes = if style == Int(Style.step_down) { number.steps } else { number.wholes }
+  writer.put(magnitudes.counts, 0, count)
+  for place in reverse 0..min(count, 3) {
+    writer.put(magnitudes.digits, place * contexts_per_place + context, digit)
+    context = context_after(digit, context == 0)
+  }
+
+  writer.put(number.signs, 0, 0xC)
+  reader.start_block(writer.finish_block())
+  expect number.read(edit reader, edit bytes, [0]) fails Corrupt {}
+}

@@ -207,13 +207,22 @@ pub fn Compressor.new(take schema: Schema, room: Room = Room {}) -> Compressor {
   }
 }
 
+// A symbol takes 15 bits at most. A record has up to 13 for its opening, clue and layout, and up to
+// 7 for each of its bytes. The coder ends with 8 bytes.
+pub fn max_coded_size(block_size: Size) -> Int { 40 * block_size + 8 }
+
 pub fn Compressor.compress(edit self, block: [u8]) -> List<u8> {
   whole_size = block.size - block.size % @schema.record_size
   for record in block[..whole_size].chunks(@schema.record_size) { _ = @write(record) }
 
   @writer.put_plain(block[whole_size..])
   @input_size += block.size
-  @writer.finish_block()
+  coded = @writer.finish_block()
+  if coded.size > max_coded_size(block.size) {
+    panic("the expander would refuse a block this long")
+  }
+
+  coded
 }
 
 // Returns the layout that the record took, or none if it fits none.

@@ -151,6 +151,23 @@ test "a damaged block is refused, and doesn't crash the expander" (seed: u64) {
   expect expander.expand(coded, block.size) fails Corrupt {}
 }
 
+test "noise doesn't crash the expander, whatever it has learned" (seed: u64) {
+  var rng = random.new(seed)
+  (schema, room) = (made_up.schema(edit rng), small_room(edit rng))
+  var compressor = Compressor(schema, room), expander = Expander(schema, room)
+  block = made_up.records(edit rng, schema, rng.below(200)).join([])
+  _ = expander.expand(compressor.compress(block), block.size)
+
+  // A block that's refused has still taught it something, as a forged one with a good checksum
+  // would.
+  for _ in 0..200 {
+    // This is too long for 20 records, so the expander can't run out, and has to refuse it.
+    noise =
+      made_up.noise(edit rng, 200) + List.filled(max_coded_size(20 * schema.record_size), u8(0))
+    expect expander.expand(noise, 20 * schema.record_size) fails Corrupt {}
+  }
+}
+
 test "the report accounts for all of a block but the coder's last 32 to 64 bits" (seed: u64) {
   var rng = random.new(seed)
   schema = made_up.schema(edit rng)
