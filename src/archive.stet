@@ -19,11 +19,24 @@ const magic = [u8('O'), 'V', 'L', 'D', 1]
 const frame_head_size = 16
 const max_block_size = 1 << 18
 
+// A few KB of layouts can ask for GBs of models, so `expand` has to be told to go past these. Each
+// line makes one field at most.
+const max_text_size = 1_000_000
+const max_lines = 10_000
+const max_field_bytes = 4_000_000
+
+fn is_long(text: Str) -> Bool {
+  text.size > max_text_size or text.count("\n") + 1 > max_lines
+}
+
+fn is_wide(schema: Schema) -> Bool { schema.field_bytes() > max_field_bytes }
+
 pub table Damage | message: Str {
   not_an_archive | "this isn't an archive, or it's from another version"
   cut_short      | "the archive is cut short"
   corrupt        | "the archive is damaged"
   trailing_bytes | "there's more data after the end of the archive"
+  large_layouts  | "the archive's layouts may take a lot of memory. If you trust it, add --large-layouts"
 }
 
 data Frame { size: Size, checksum: u32, payload: List<u8> }
@@ -71,6 +84,7 @@ pub fn compress<E>(
 ) -> Report fails E | layouts.Mistake {
   var compressor = Compressor(layouts.parse(layouts_text))
   text = layouts.squeezed(layouts_text)
+  has_large_layouts = is_long(text) or is_wide(compressor.schema)
   var checksum = crc32(0, text)
   write(magic)
   var written = magic.size + Frame { size: 0, checksum, payload: text.into_bytes() }.write_to(write)
@@ -85,14 +99,18 @@ pub fn compress<E>(
   }
 
   written += Frame { size: 0, checksum, payload: [] }.write_to(write)
-  compressor.report(written)
+  Report { ..compressor.report(written), has_large_layouts }
 }
 
 // Writes each block only after its checksum has matched.
-pub fn expand<E>(read: fn(Size) -> List<u8> fails E, write: fn([u8]) fails E) fails E | Damage {
+pub fn expand<E>(
+  read: fn(Size) -> List<u8> fails E,
+  write: fn([u8]) fails E,
+  allows_large: Bool = false,
+) fails E | Damage {
   if read(magic.size) != magic { fail Damage.not_an_archive }
   first = read_head(read)
-  var expander = Expander(read_schema(read, first)), checksum = first.checksum
+  var expander = Expander(read_schema(read, first, allows_large)), checksum = first.checksum
   loop {
     Frame { size, checksum: expected, payload } = read_frame(read)
     if size == 0 {
@@ -109,10 +127,15 @@ pub fn expand<E>(read: fn(Size) -> List<u8> fails E, write: fn([u8]) fails E) fa
   if not read(1).is_empty() { fail Damage.trailing_bytes }
 }
 
-fn read_schema<E>(read: fn(Size) -> List<u8> fails E, head: Head) -> Schema fails E | Damage {
+fn read_schema<E>(read: fn(Size) -> List<u8> fails E, head: Head, allows_large: Bool) -> Schema
+    fails E | Damage {
   if head.size != 0 { fail Damage.corrupt }
+  if head.payload_size > max_text_size and not allows_large { fail Damage.large_layouts }
   payload = read_exactly(read, head.payload_size)
   if head.checksum != crc32(0, payload) { fail Damage.corrupt }
   text = payload.utf8() else fail Damage.corrupt
-  layouts.parse(text) catch _ { fail Damage.corrupt }
+  if is_long(text) and not allows_large { fail Damage.large_layouts }
+  schema = layouts.parse(text) catch _ { fail Damage.corrupt }
+  if is_wide(schema) and not allows_large { fail Damage.large_layouts }
+  schema
 }

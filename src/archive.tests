@@ -195,3 +195,16 @@ test "records stream through: each block is written before the next is read" {
   expect expand_into(archive, edit output) fails :cut_short
   expect output == List.filled(40, u8(0x40))
 }
+
+fn many_layouts(record_size: Int, count: Int) -> Text {
+  "record {record_size}{List.filled_by(count, at => "\nlayout {at}").join("")}"
+}
+
+test "layouts past any of the limits are refused, before their models are made" {
+  expect refusal(concat([magic, head(0, 1_000_000, 0)])) == :cut_short
+  expect refusal(concat([magic, head(0, 1_000_001, 0)])) == :large_layouts
+  expect refusal(opening("record 1{"\n".repeat(9_999)}layout a")) == :cut_short
+  expect refusal(opening("record 1{"\n".repeat(10_000)}layout a")) == :large_layouts
+  expect not is_wide(layouts.parse(many_layouts(32_000, 125)))
+  expect refusal(opening(many_layouts(32_001, 125))) == :large_layouts
+}

@@ -35,6 +35,11 @@ pub fn Schema.field_count(self) -> Size {
   @shared_fields.size + @layouts.sum(layout => layout.fields.size)
 }
 
+pub fn Schema.field_bytes(self) -> Int {
+  @shared_fields.sum(field => field.size)
+    + @layouts.sum(layout => layout.fields.sum(field => field.size))
+}
+
 pub table Problem | message: Str {
   no_record_size  | "the first line must be `record SIZE`"
   bad_size        | "a size must be from 1 to 32760 bytes"

@@ -20,8 +20,9 @@ data Compress {
 }
 
 data Expand {
-  input: cli.File?,   // the archive, or else standard input
-  output: cli.File?,  // write the records here, and not to standard output
+  input: cli.File?,     // the archive, or else standard input
+  output: cli.File?,    // write the records here, and not to standard output
+  large_layouts: Bool,  // accept layouts that may take gigabytes of memory
 }
 
 Options is cli.Cli { command as "COMMAND" }
@@ -55,7 +56,7 @@ fn expand(options: Expand) {
   refuse_to_replace(options.input, options.output)
   var input = io.reader_or_stdin(options.input?.path())
   io.save_or_print(options.output?.path(), write => {
-    archive.expand(count => next_bytes(edit input, count), write)
+    archive.expand(count => next_bytes(edit input, count), write, options.large_layouts)
   })
 }
 

@@ -28,6 +28,7 @@ pub data Report {
   // The field that gives the layout away, if one does.
   clue: Text?,
   choice_bits: F64,
+  has_large_layouts: Bool = false,
 }
 
 pub fn Report.records(self) -> Int { @input_size / @record_size }
@@ -75,6 +76,10 @@ fn Report.closing_lines(self) -> List<Text> {
   left_over = @input_size % @record_size
   if left_over > 0 {
     lines.push("The input ends with {bytes(left_over)} of a record. Is the record size right?")
+  }
+
+  if @has_large_layouts {
+    lines.push("The layouts are large, so expand will need --large-layouts.")
   }
 
   lines
