@@ -1,4 +1,6 @@
 // The possible layouts of a record, and the text that describes them. README.md has the syntax.
+part proofs/layouts
+
 import ./dates { DateFormat }
 
 // This is the longest fixed-length record that z/OS allows.
@@ -77,6 +79,13 @@ pub fn squeezed(source: Str) -> Text {
 }
 
 pub fn parse(source: Str) -> Schema fails Mistake {
+  // In each layout, every byte of the record is in just one field, so none can be left out.
+  claim if succeeds {
+    result.layouts.size >= 1 and result.is_in_order() and result.is_full()
+  }
+
+  claim never panics
+
   lines = lines_of(source)
   first = lines.first() else fail Mistake { line: 1, problem: :no_record_size }
   var schema = Schema.start(first.words) catch problem {
@@ -84,6 +93,8 @@ pub fn parse(source: Str) -> Schema fails Mistake {
   }
 
   for line in lines[1..] {
+    invariant schema.is_in_order()
+
     schema.add(line.words) catch problem { fail Mistake { line: line.number, problem } }
   }
 
@@ -108,6 +119,8 @@ fn Schema.start(words: [Str]) -> Schema fails Problem {
 }
 
 fn Schema.add(edit self, words: [Str]) fails Problem {
+  claim if (old self).is_in_order() { @is_in_order() }
+
   match words {
     ["layout", name] => {
       if @layouts.any(layout => layout.name == name) { fail :repeated_layout }
@@ -124,6 +137,8 @@ fn Schema.add(edit self, words: [Str]) fails Problem {
 
 fn Schema.add_field(edit self, name: Str, kind: Kind, size: RecordSize, date: DateFormat?)
     fails Problem {
+  claim if (old self).is_in_order() { @is_in_order() }
+
   if date is not none and kind is not :number(_) { fail :bad_date }
   shared_end = end_of(@shared_fields, 0)
   edit fields = if @layouts.is_empty() {
@@ -156,16 +171,31 @@ fn parse_kind(word: Str) -> Kind fails Problem {
 
 // Fields that begin every layout alike are shared, even if they were written out in each.
 fn Schema.share_common_fields(edit self) {
+  proved require @is_in_order()
+  claim never panics
+  claim @is_in_order() and @layouts.size == old @layouts.size
+
   if @layouts.size < 2 { return }
   while @layouts[0].fields.first() is some(field)
       and @layouts.all(layout => layout.fields.first() == field) {
+    spec before = @layouts
     @shared_fields.push(field)
-    for edit layout in @layouts { _ = layout.fields.remove(0) }
+    for at, edit layout in @layouts {
+      invariant every k in 0..@layouts.size {
+        @layouts[k].fields == if k < at { before[k].fields[1..] } else { before[k].fields }
+      }
+
+      _ = layout.fields.remove(0)
+    }
   }
 }
 
 // A layout that's shorter than the record gets a filler field for the rest.
 fn Schema.fill_unused_space(edit self) {
+  proved require @is_in_order()
+  claim never panics
+  claim @is_in_order() and @is_full() and @layouts.size == old @layouts.size
+
   for edit layout in @layouts {
     start = end_of(layout.fields, end_of(@shared_fields, 0))
     if start < @record_size {
