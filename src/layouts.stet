@@ -178,15 +178,8 @@ fn Schema.share_common_fields(edit self) {
   if @layouts.size < 2 { return }
   while @layouts[0].fields.first() is some(field)
       and @layouts.all(layout => layout.fields.first() == field) {
-    spec before = @layouts
     @shared_fields.push(field)
-    for at, edit layout in @layouts {
-      invariant every k in 0..@layouts.size {
-        @layouts[k].fields == if k < at { before[k].fields[1..] } else { before[k].fields }
-      }
-
-      _ = layout.fields.remove(0)
-    }
+    for edit layout in @layouts { _ = layout.fields.remove(0) }
   }
 }
 

@@ -3,7 +3,7 @@
 part proofs/model
 
 import ./odds { Odds, Symbol }
-import ./range_coder { Corrupt, Decoder, Encoder, Share, total }
+import ./range_coder { Corrupt, Decoder, Encoder, Interval, Share, total }
 
 // A run of odds in the model, one for each context. `id` names its line in the Writer's accounts.
 pub type Table { pub readonly id: Size, first: Size, size: Size }
@@ -99,6 +99,9 @@ pub inline fn Writer.put_keyed(edit self, key: Key, table: Table, context: Int, 
 
 inline fn Writer.put_in(edit self, cell: Int, table: Table, symbol: Symbol) {
   claim if (old self).can_undo(cell) { @carries_on_from(old self) }
+  claim identical(@model, (old @model).learned(cell, symbol))
+  claim old @is_trial
+    or @encoder.interval() == (old @encoder).interval().after((old @model).share(cell, symbol))
 
   edit odds = @model.cells[cell].odds
   share = odds.share(symbol)
@@ -109,6 +112,7 @@ inline fn Writer.put_in(edit self, cell: Int, table: Table, symbol: Symbol) {
 
 inline fn Writer.spend(edit self, table: Table, share: Share) {
   claim @carries_on_from(old self)
+  claim old @is_trial or @encoder.interval() == (old @encoder).interval().after(share)
 
   bits = F64(prices[share.end - share.start])
   if @is_trial {
@@ -140,8 +144,10 @@ pub inline fn Writer.end_trial(edit self) -> F64 {
 pub fn Writer.put_plain(edit self, bytes: [u8]) {
   require not @is_trial
 
-  for byte in bytes { @encoder.put(plain_share(byte)) }
+  for byte in bytes { @put_byte(byte) }
 }
+
+inline fn Writer.put_byte(edit self, byte: u8) { @encoder.put(plain_share(byte)) }
 
 const plain_share_size = total / 256
 
@@ -176,6 +182,20 @@ pub inline fn Reader.get_keyed(edit self, key: Key, table: Table, context: Int) 
 }
 
 inline fn Reader.get_in(edit self, cell: Int) -> Symbol {
+  require 0 <= cell < @model.cells.size
+
+  // Whatever the coded bytes are, they give a symbol or are refused.
+  claim never panics
+  claim if succeeds { identical(@model, (old @model).learned(cell, result)) }
+  claim every interval: Interval {
+    every meant in 0..16 {
+      spec next = interval.after((old @model).share(cell, meant))
+      if (old @decoder).follows(interval) and next.contains(@decoder.input) {
+        succeeds and result == meant and @decoder.follows(next)
+      }
+    }
+  }
+
   edit odds = @model.cells[cell].odds
   symbol = odds.symbol_at(@decoder.peek())
   @decoder.consume(odds.share(symbol))
@@ -184,10 +204,15 @@ inline fn Reader.get_in(edit self, cell: Int) -> Symbol {
 }
 
 pub fn Reader.get_plain(edit self, edit bytes: [u8]) {
-  for edit byte in bytes {
-    byte = u8(@decoder.peek() / plain_share_size)
-    @decoder.consume(plain_share(byte))
-  }
+  for edit byte in bytes { byte = @get_byte() }
+}
+
+inline fn Reader.get_byte(edit self) -> u8 {
+  claim never panics
+
+  byte = u8(@decoder.peek() / plain_share_size)
+  @decoder.consume(plain_share(byte))
+  byte
 }
 
 pub fn Reader.finish_block(self) { @decoder.finish() }

@@ -84,3 +84,15 @@ test "a number past a tree's limit is refused" {
   reader.start_block(writer.finish_block())
   expect narrow_tree.read(edit reader) fails Corrupt {}
 }
+
+test "the proved round trip's condition is met by the writer's own block" {
+  p = parts()
+  steps: List<CodedSymbol> = [
+    :listed(p.table, 1, 9),
+    :keyed(p.pool.key(p.table, 7), p.table, 2, 3),
+    :plain(200),
+  ]
+  var first = Writer(p.model), writer = Writer(p.model), reader = Reader(p.model)
+  p.write(edit first, [:listed(1, 9), :keyed(7, 2, 3), :plain(200)])
+  expect reads_what_was_written(edit writer, edit reader, steps, first.finish_block())
+}

@@ -71,7 +71,8 @@ pub fn Encoder.finish(edit self) -> List<u8> {
 }
 
 // `code` is how far the coded number is above the low end of the range.
-pub type Decoder { input: List<u8>, at: Size, code: u64, range: u64 }
+pub type Decoder { pub readonly input: List<u8>, at: Size, code: u64, range: u64 }
+  claim @range >= min_range
 
 pub fn Decoder.new(take input: List<u8>) -> Decoder {
   claim fails == (input.size < 8)
@@ -88,20 +89,38 @@ pub fn Decoder.empty() -> Decoder {
 
 // Returns a point in the next symbol's share. Find that share, and pass it to `consume`.
 pub inline fn Decoder.peek(self) -> Point {
+  claim never panics
+  claim if succeeds { result == @point() } else { @point() >= total }
+  claim every interval: Interval {
+    every share: Share {
+      if @follows(interval) and interval.after(share).contains(@input) {
+        succeeds and share.start <= result < share.end
+      }
+    }
+  }
+
   point = @code / (@range >> total_bits)
   if point >= total { fail Corrupt {} }
   Int(point)
 }
 
 pub inline fn Decoder.consume(edit self, share: Share) {
+  claim @input == old @input
+  claim every interval: Interval {
+    if (old self).follows(interval) and interval.after(share).contains(@input) {
+      succeeds and @follows(interval.after(share))
+    }
+  }
+
+  proof prefix_grows(@input, @at)
   unit = @range >> total_bits
-  @code -= unit * u64(share.start)
-  @range = unit * u64(share.end - share.start)
-  if @range < min_range {
+  (code, range) = (@code - unit * u64(share.start), unit * u64(share.end - share.start))
+  if range < min_range {
     word = @input.be32(@at) else fail Corrupt {}
     @at += 4
-    @code = (@code << 32) | u64(word)
-    @range <<= 32
+    (@code, @range) = ((code << 32) | u64(word), range << 32)
+  } else {
+    (@code, @range) = (code, range)
   }
 }
 

@@ -24,34 +24,20 @@ pub fn reads_what_it_wrote(shares: [Share]) -> Bool {
     invariant decoder.input == coded and decoder.follows(interval_of(shares[..done]))
 
     proof stays_inside(shares, done + 1, coded)
-    if not reads_share(edit decoder, share, proof_only(interval_of(shares[..done]))) {
-      return false
-    }
+    if not (share.start <= decoder.peek() < share.end) { return false }
+    decoder.consume(share)
   }
 
   decoder.finish()
   true
 }
 
-fn reads_share(edit decoder: Decoder, share: Share, interval: ProofOnly<Interval>) -> Bool {
-  proved require decoder.follows(interval) and interval.after(share).contains(decoder.input)
-  proved require min_range <= interval.range < window
-  claim never panics
-  claim succeeds and result
-  claim decoder.input == old decoder.input and decoder.follows(interval.after(share))
-
-  proof prefix_grows(decoder.input, decoder.at)
-  if not (share.start <= decoder.peek() < share.end) { return false }
-  decoder.consume(share)
-  true
-}
-
 const window = i128(1) << 64
 
 // The numbers from `low` up to `low + range`, written in `size` bytes.
-spec data Interval { low: Int, range: Int, size: Int }
+pub spec data Interval { low: Int, range: Int, size: Int }
 
-spec fn Interval.after(self, share: Share) -> Interval {
+pub spec fn Interval.after(self, share: Share) -> Interval {
   unit = @range / total
   (low, range) = (@low + unit * share.start, unit * (share.end - share.start))
   if range < min_range {
@@ -61,26 +47,28 @@ spec fn Interval.after(self, share: Share) -> Interval {
   }
 }
 
-spec fn interval_of(shares: [Share]) -> Interval {
+pub spec fn interval_of(shares: [Share]) -> Interval {
   claim min_range <= result.range < window and result.size >= 8
 
   last = shares.last() else return Interval { low: 0, range: window - 1, size: 8 }
   interval_of(shares[..shares.size - 1]).after(last)
 }
 
-spec fn Interval.contains(self, coded: [u8]) -> Bool {
+pub spec fn Interval.contains(self, coded: [u8]) -> Bool {
   0 <= @size <= coded.size and @low <= big_endian(coded[..@size]) < @low + @range
 }
 
-spec fn Interval.ends_as(self, coded: [u8]) -> Bool {
+pub spec fn Interval.ends_as(self, coded: [u8]) -> Bool {
   coded.size == @size and big_endian(coded) == @low
 }
 
-spec fn Encoder.interval(self) -> Interval {
+pub spec fn Encoder.interval(self) -> Interval {
   Interval { low: big_endian(@output) * window + @low, range: @range, size: @output.size + 8 }
 }
 
-spec fn Decoder.follows(self, interval: Interval) -> Bool {
+pub spec fn Decoder.point(self) -> Int { @code / (@range / total) }
+
+pub spec fn Decoder.follows(self, interval: Interval) -> Bool {
   @at == interval.size
     and @at <= @input.size
     and @range == interval.range
@@ -97,6 +85,17 @@ proof fn stays_inside(shares: [Share], done: Int, coded: [u8]) {
   if done < shares.size {
     stays_inside(shares, done + 1, coded)
     lands_in_share(interval_of(shares[..done]), shares[done], coded)
+  }
+}
+
+// A number that is inside an interval after a share was inside it before.
+pub proof fn only_narrows(interval: Interval) {
+  require interval.size >= 0, interval.range >= min_range
+
+  claim every share: Share {
+    every coded: List<u8> {
+      if interval.after(share).contains(coded) { interval.contains(coded) }
+    }
   }
 }
 
