@@ -42,6 +42,34 @@ test "any bytes come back, even if they end in the middle of a record" (input: L
   expect expanded(compressed(two_layouts, input)) == input
 }
 
+test "a whole file comes back, and its report leaves only the framing unexplained" (seed: u64) {
+  var rng = random.new(seed)
+  text = made_up.layouts_text(edit rng)
+  schema = layouts.parse(text)
+  records = made_up.records(edit rng, schema, rng.below(300))
+  input = records.join([]) + rng.bytes(rng.below(schema.record_size))
+  block_size = schema.record_size * rng.between(1, 100)
+
+  var at: Size = 0, archive = List<u8>()
+  report = compress(
+    text,
+    n => next_bytes(input, edit at, n),
+    bytes => archive.extend(bytes),
+    block_size + rng.below(schema.record_size),
+  )
+  expect expanded(archive) == input
+  expect report.input_size == input.size and report.archive_size == archive.size
+  expect report.plain_records()
+    == records.count(record => made_up.fitting_layouts(schema, record).is_empty())
+
+  // The report works its framing out as what's left over, so this counts it. The coder ends each
+  // block with 32 to 64 bits.
+  blocks = input.size.ceil_div(block_size)
+  known_bits = 8 * (magic.size + layouts.squeezed(text).size + 16 * (blocks + 2))
+  block_ends = report.framing_bits() - F64(known_bits)
+  expect 31.9 * F64(blocks) <= block_ends <= 64.1 * F64(blocks)
+}
+
 test "an archive with any bit changed is refused" {
   archive = compressed(two_layouts, sample)
   for bit in 0..8 * archive.size {
