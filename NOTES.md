@@ -1,6 +1,7 @@
 # Notes
 
 ## Open questions
+- SPEC.md sets no limit on layouts, but an archive carries its own, and a small forged one could exhaust memory. So `expand` refuses very large layouts unless it's given `--large-layouts`. README.md has the limits, which were picked to keep memory near 1 GB. Do any real layouts pass them?
 - SPEC.md doesn't say when a layout "can represent" a record. Here it can if every field holds what its kind allows, so one invalid digit rules a layout out. If no layout is left, the whole record is stored as plain bytes.
 - A record has one overlaid area, which runs from the shared fields to its end. Fields after a COBOL REDEFINES have to be repeated in each layout, and two independent areas need a layout for each combination.
 - "Cheapest" is taken to mean the fewest bits for this record, given what has been learned from those before it. It doesn't look ahead, so where two layouts both fit, the cheaper one may not be the one that the record's author meant.

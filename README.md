@@ -7,7 +7,7 @@ Compresses files of fixed-length mainframe records, in which the same bytes may 
     ./overlaid compress example/ledger.layouts ledger -o ledger.ovld
     ./overlaid expand ledger.ovld | cmp - ledger
 
-Both commands read standard input if no file is named, and write to standard output without `-o`. The archive holds the layouts, so `expand` doesn't need them. The exit code is 1 for a damaged archive, 2 for a mistake in the command or the layouts, and 3 if a file can't be read or written.
+Both commands read standard input if no file is named, and write to standard output without `-o`. The archive holds the layouts, so `expand` doesn't need them. The exit code is 1 for an archive that's refused, 2 for a mistake in the command or the layouts, and 3 if a file can't be read or written.
 
 `compress` prints a report to standard error, unless it's given `-q`. Here is part of it:
 
@@ -71,27 +71,41 @@ These are for a million records of the example ledger, which is 100 MB, on one c
 | bzip2 | 11.3 MB | 4 s |
 | gzip -9 | 15.9 MB | 13 s |
 
-Memory depends on the layouts, at up to about 200 KB a field, and not on the file's length. The ledger took about 10 MB, whether it was 500 KB or 5 GB long. A record that fits several layouts is priced in each, so many layouts that fit everything are slow.
+Memory depends on the layouts, at up to about 350 KB a field, and not on the file's length. The ledger took about 10 MB, whether it was 500 KB or 5 GB long. A record that fits several layouts is priced in each, so many layouts that fit everything are slow.
 
 ## What's proved, and what isn't
-Proved:
-- Whatever a model has learned, every nibble keeps a share of its odds, so nothing is ever too unusual to code. Any point in a share is read as that share's nibble.
+**Getting the file back.** These parts are proved, but the whole round trip is only tested.
+- In each layout, every byte of the record is in exactly one field.
+- A valid packed, zoned or binary number comes back exactly from its value and sign. That covers a field's last 15 digits, or 6 binary bytes. Any before those are coded as bytes.
 - A date that's given a day number comes back from it exactly.
-- What's set aside as a field's padding is nothing but padding.
-- The layouts that are considered for a record are exactly those whose fields all fit it. Whether one field fits is only tested.
+- What's set aside as a field's padding is all of its padding, and nothing else.
 - A value is only named by a slot of recent values if that slot holds it.
+- Whatever a model has learned, every nibble keeps a share of its odds, so nothing is ever too unusual to code.
+- The range coder reads back any run of shares that it wrote, carries included.
+- A reader that starts with the writer's odds gets back each nibble and plain byte, and learns the same things, if it asks in the same contexts. That the models of fields and records do ask in the same contexts, and put the nibbles together rightly, is only tested.
 
-Checked at run time: `expand` compares a CRC-32 of everything so far before it writes each block.
+**Choosing a layout.** These are proved.
+- A field fits exactly when the table of kinds above says so. src/kinds.stet states that table, and shares no code with the program's own check.
+- A record is stored as plain bytes exactly when no layout can represent it.
+- Of the layouts that can, none has a lower price than the one that's taken, and none with the same price is likelier. A price here is for every field, though the program stops pricing a layout once it has lost. The claim leaves out a record that would crash the writer in some layout. That a price is the bits that writing really takes is only tested.
+- Pricing a layout writes nothing, and changes nothing that has been learned or counted for the report.
+
+**Damage and memory.** These parts are proved.
+- No text crashes the reading of layouts, and no coded bytes crash the reading of one nibble or plain byte. That the rest of `expand` doesn't crash is only tested.
+- A field's recent values never outgrow their slots.
+
+Checked at run time:
+- `expand` compares a CRC-32 of everything so far before it writes each block. That finds accidents. Someone who can change the checksums too can make a sound archive of other records.
+- `compress` stops if a block comes out longer than `expand` would accept.
 
 Only tested, on examples, generated layouts and records, and simulated disk failures:
-- A whole file comes back byte for byte.
-- Each record takes the cheapest layout, which is compared with really writing it in each.
+- A whole file comes back byte for byte. The files are long enough to fill and replace a field's recent values, and have all ten date formats. Two archives that version 1 wrote still expand.
+- The layout that's taken is the cheapest when the record is really written in each.
 - The field that gives the layout away is found.
-- A damaged or incomplete archive is refused without a crash.
+- A damaged or incomplete archive is refused without a crash. So is one with right checksums and hostile sizes, layouts or coded bytes. The largest layouts that `expand` accepts unasked take under 1 GB before any records are read.
+- A file ten times as long takes no more memory, in whole runs of both commands, on files and on pipes.
 - The report's bits match the archive, and are charged to the right field and model.
 - A run that fails leaves the file named by `-o` as it was.
 
-Memory was measured by hand.
-
 ## The code
-Start at src/records.stet, which chooses a layout and codes a record. src/fields.stet codes one field, src/clues.stet learns what gives the layout away, and src/model.stet holds the odds and prices trials. The archive's format is at the top of src/archive.stet.
+Start at src/records.stet, which chooses a layout and codes a record. src/fields.stet codes one field, src/clues.stet learns what gives the layout away, and src/model.stet holds the odds and prices trials. The archive's format is at the top of src/archive.stet. src/proofs/ has the longer proofs, and the terms that the claims use.
