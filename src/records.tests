@@ -133,6 +133,32 @@ test "once a type code is known to give the layout away, the layout costs almost
   expect compressor.state.choice.bits_spent(compressor.writer) < 2000.0 * 0.75  // It would be 4.3.
 }
 
+const coded_payment_or_note = "record 5\ncode text 2\nlayout pay\nn packed 3\nlayout note\nt text 3"
+
+// Returns payments and notes in no order. Each starts with its type code.
+fn payments_and_notes(payment_code: [u8; 2], note_code: [u8; 2]) -> List<u8> {
+  var rng = random.new(1)
+  records = List.filled_by(2000, _ => if rng.chance(0.5) {
+    concat([payment_code, [0x00, 0x12, 0x3C]])
+  } else {
+    concat([note_code, [0xC8, 0xC9, 0x40]])
+  })
+
+  records.join([])
+}
+
+test "a type code is found even if its values have similar hashes" {
+  // In EBCDIC these are 01 and 15, and CU and TR.
+  block = each(
+    payments_and_notes([0xF0, 0xF1], [0xF1, 0xF5]),
+    payments_and_notes([0xC3, 0xE4], [0xE3, 0xD9]),
+  )
+
+  var compressor = Compressor(layouts.parse(coded_payment_or_note))
+  report = compressor.report(compressor.compress(block).size)
+  expect report.clue == "code" and report.choice_bits < 200.0
+}
+
 test "records that fit nothing take hardly more room than they did" {
   var rng = random.new(1), compressor = Compressor(layouts.parse(payment_or_note))
   block = List.filled_by(4000, at => if at % 4 == 0 { u8(1) } else { u8(rng.below(256)) })
