@@ -44,3 +44,21 @@ test "no field is picked if layouts take turns, or if nothing gives them away" {
   taken = each(List.filled_by(1000, at => at % 3), shuffled(1000, 3))
   expect finder.study(taken, none) == :last_layout
 }
+
+test "a type code is wrong only the first time it's seen, whatever the codes are" (seed: u64) {
+  var rng = random.new(seed)
+  code_field = [Field { name: "code", kind: :filler, start: 0, size: 4 }]
+  codes = List.filled_by(200, at => (rng.bytes(3) + [u8(at)], rng.below(3)))
+
+  // There may be no room left when the codes begin.
+  var finder = ClueFinder(code_field)
+  for _ in 0..rng.below(2) * 3 * memory_slots { finder.learn(code_field, rng.bytes(4), 0, 0) }
+
+  for (code, layout) in codes { finder.learn(code_field, code, 0, layout) }
+  for _ in 0..2000 {
+    (code, layout) = codes[rng.below(codes.size)]
+    misses = finder.candidates[1].misses
+    finder.learn(code_field, code, 0, layout)
+    expect finder.candidates[1].misses <= misses
+  }
+}
