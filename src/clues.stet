@@ -24,9 +24,30 @@ pub fn all_clues(shared_fields: [Field]) -> List<Clue> {
 
 const memory_slots = 4096
 
-// A clue guesses that a reading means the layout that it meant last time. `memory` has a
-// fingerprint of each such pair.
-type Candidate { clue: Clue, memory: List<u32>, misses: Int = 0 }
+// Readings that hash to the same place share a bucket. With one slot there, two type codes could
+// push each other out forever.
+const bucket_size = 8
+const bucket_count = memory_slots / bucket_size
+
+// A reading's fingerprint, and the layout that it meant last time.
+type Memo { fingerprint: u32 = 0, layout: u32 = 0 }
+
+// A clue guesses that a reading means the layout that it meant last time. Each bucket has its
+// newest reading first.
+type Candidate { clue: Clue, memory: List<[Memo; bucket_size]>, misses: Int = 0 }
+
+// Returns false if the reading is new, or meant another layout last time.
+inline fn Candidate.guess_and_learn(edit self, reading: u64, layout: Size) -> Bool {
+  seen = Memo { fingerprint: u32(reading >> 32), layout: u32(layout) }
+  edit bucket = @memory[Int(reading % bucket_count)]
+  for edit memo in bucket {
+    if memo.fingerprint == seen.fingerprint { return replace(edit memo, seen) == seen }
+  }
+
+  for at in reverse 1..bucket_size { bucket[at] = bucket[at - 1] }
+  bucket[0] = seen
+  false
+}
 
 // Counts of misses are halved when the best one reaches this, so that old ones fade.
 const max_misses = 64
@@ -37,7 +58,7 @@ pub type ClueFinder { candidates: List<Candidate>, pub readonly best: Size = 0 }
 pub fn ClueFinder.new(shared_fields: [Field]) -> ClueFinder {
   ClueFinder {
     candidates: all_clues(shared_fields).map(clue => {
-      Candidate { clue, memory: List.filled(memory_slots, u32(0)) }
+      Candidate { clue, memory: List.filled(bucket_count, [Memo {}; bucket_size]) }
     }),
   }
 }
@@ -47,8 +68,7 @@ pub fn ClueFinder.learn(edit self, shared_fields: [Field], record: [u8], last: S
   for at in 0..@candidates.size {
     edit candidate = @candidates[at]
     reading = candidate.clue.reading(shared_fields, record, last)
-    fingerprint = u32(reading >> 32) +% u32.wrap(layout)
-    missed = replace(edit candidate.memory[Int(reading % memory_slots)], fingerprint) != fingerprint
+    missed = not candidate.guess_and_learn(reading, layout)
     candidate.misses += Int(missed)
     if at == @best { best_missed = missed }
   }
