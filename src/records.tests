@@ -159,6 +159,13 @@ test "a type code is found even if its values have similar hashes" {
   expect report.clue == "code" and report.choice_bits < 200.0
 }
 
+test "a type code that has been found is learned, even if its values have similar hashes" {
+  block = payments_and_notes([0xF0, 0xF7], [0xC2, 0xE8])  // In EBCDIC these are 07 and BY.
+  var compressor = Compressor(layouts.parse(coded_payment_or_note))
+  report = compressor.report(compressor.compress(block).size)
+  expect report.clue == "code" and report.choice_bits < 200.0
+}
+
 test "records that fit nothing take hardly more room than they did" {
   var rng = random.new(1), compressor = Compressor(layouts.parse(payment_or_note))
   block = List.filled_by(4000, at => if at % 4 == 0 { u8(1) } else { u8(rng.below(256)) })
