@@ -18,6 +18,8 @@
 ## Other rules that a user would notice
 - Fields that begin every layout alike (the same name, kind and size) count as shared, so they can be the clue to the layout.
 - The clue is one whole shared field, or the layout of the last record that had one. It can change in the middle of a file, and the report names the one in use at the end.
+- A field with more than a few thousand values may not be found as the clue.
+- `compress` writes version 2 of the format, and `expand` reads versions 1 and 2.
 - If two layouts cost the same, the likelier one is taken.
 - Bytes after the last whole record are stored as plain bytes, and the report asks whether the record size is right.
 - Plain bytes take 8 bits each, so a file with the wrong layouts doesn't shrink.

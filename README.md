@@ -99,9 +99,9 @@ Checked at run time:
 - `compress` stops if a block comes out longer than `expand` would accept.
 
 Only tested, on examples, generated layouts and records, and simulated disk failures:
-- A whole file comes back byte for byte. The files are long enough to fill and replace a field's recent values, and have all ten date formats. Two archives that version 1 wrote still expand.
+- A whole file comes back byte for byte. The files are long enough to fill and replace a field's recent values, and have all ten date formats. Archives that both versions of the format wrote still expand.
 - The layout that's taken is the cheapest when the record is really written in each.
-- The field that gives the layout away is found.
+- The field that gives the layout away is found, and its codes are learned, on generated sets of 200 codes.
 - A damaged or incomplete archive is refused without a crash. So is one with right checksums and hostile sizes, layouts or coded bytes. The largest layouts that `expand` accepts unasked take under 1 GB before any records are read.
 - A file ten times as long takes no more memory, in whole runs of both commands, on files and on pipes.
 - The report's bits match the archive, and are charged to the right field and model.

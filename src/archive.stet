@@ -10,11 +10,12 @@
 // block of coded records, which depends on those before it. An empty frame ends the archive.
 import crc { crc32 }
 import ./layouts { Schema }
-import ./records { Compressor, Expander }
+import ./records { Compressor, Expander, Room }
 import ./report { Report }
 
 // The last byte is the format's version. Any change to what a model learns needs a new one.
-const magic = [u8('O'), 'V', 'L', 'D', 1]
+const magic = [u8('O'), 'V', 'L', 'D', 2]
+const version_1_magic = [u8('O'), 'V', 'L', 'D', 1]
 
 const frame_head_size = 16
 const max_block_size = 1 << 18
@@ -108,9 +109,9 @@ pub fn expand<E>(
   write: fn([u8]) fails E,
   allows_large: Bool = false,
 ) fails E | Damage {
-  if read(magic.size) != magic { fail Damage.not_an_archive }
+  room = room_for(read(magic.size)) else fail Damage.not_an_archive
   first = read_head(read)
-  var expander = Expander(read_schema(read, first, allows_large)), checksum = first.checksum
+  var expander = Expander(read_schema(read, first, allows_large), room), checksum = first.checksum
   loop {
     Frame { size, checksum: expected, payload } = read_frame(read)
     if size == 0 {
@@ -125,6 +126,12 @@ pub fn expand<E>(
   }
 
   if not read(1).is_empty() { fail Damage.trailing_bytes }
+}
+
+// Returns the models' room in an archive that starts this way, or none if it's no known version.
+fn room_for(start: [u8]) -> Room? {
+  if start == magic { return Room {} }
+  if start == version_1_magic { Room { has_buckets: false } } else { none }
 }
 
 fn read_schema<E>(read: fn(Size) -> List<u8> fails E, head: Head, allows_large: Bool) -> Schema

@@ -1,7 +1,7 @@
 // Codes which layout a record has, given what the current clue says of it.
 import ./clues { Clue }
 import ./layouts { Field, Schema }
-import ./model { Model, Pool, Reader, Tree, Writer }
+import ./model { BucketPool, Model, Reader, Tree, Writer }
 
 const pool_bits = 13
 
@@ -10,20 +10,20 @@ pub type ChoiceModel {
   clues: List<Clue>,
   clue_numbers: Tree,
   layout_numbers: Tree,
-  pool: Pool,
+  pool: BucketPool,
   // The current clue's place in `clues`.
   pub readonly clue: Size = 0,
   pub readonly last_layout: Size = 0,
 }
 
-pub fn ChoiceModel.new(edit model: Model, schema: Schema) -> ChoiceModel {
+pub fn ChoiceModel.new(edit model: Model, schema: Schema, has_buckets: Bool) -> ChoiceModel {
   all_clues = clues.all_clues(schema.shared_fields)
   ChoiceModel {
     shared_fields: schema.shared_fields,
     clue_numbers: model.add_tree(all_clues.size),
     clues: all_clues,
     layout_numbers: model.add_tree(schema.layouts.size),
-    pool: model.add_pool(pool_bits),
+    pool: model.add_bucket_pool(pool_bits, has_buckets),
   }
 }
 
@@ -40,7 +40,10 @@ pub inline fn ChoiceModel.read(self, edit reader: Reader, record: [u8]) -> Size 
   @layout_numbers.read_keyed(edit reader, @pool, @reading(record))
 }
 
-pub fn ChoiceModel.remember(edit self, layout: Size) { @last_layout = layout }
+pub fn ChoiceModel.remember(edit self, layout: Size) {
+  @last_layout = layout
+  @pool.next_turn()
+}
 
 pub fn ChoiceModel.write_clue(edit self, edit writer: Writer, clue: Size) {
   @clue_numbers.write(edit writer, clue)

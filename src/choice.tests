@@ -15,7 +15,8 @@ test "a type code's layout gets cheaper each time it comes, whatever the codes a
   codes = List.filled_by(200, at => (rng.bytes(3) + [u8(at)], rng.below(layout_count)))
 
   var model = Model()
-  var choice = ChoiceModel(edit model, layouts.parse("record 4\ncode filler 4\n{layout_lines}"))
+  schema = layouts.parse("record 4\ncode filler 4\n{layout_lines}")
+  var choice = ChoiceModel(edit model, schema, has_buckets: true)
   var writer = Writer(model)
   choice.write_clue(edit writer, 1)
 
@@ -32,6 +33,9 @@ test "a type code's layout gets cheaper each time it comes, whatever the codes a
     at = rng.below(codes.size)
     (code, layout) = codes[at]
     bits = choice.charge(edit writer, code, layout)
-    expect bits < replace(edit last_bits[at], bits)
+
+    // A nibble can't cost less than 0.00066 bits, and a layout here has two at most.
+    expect bits < last_bits[at] or bits < 0.0014
+    last_bits[at] = bits
   }
 }

@@ -14,7 +14,7 @@ pub type Pool { first: Size, bits: PoolBits }
 type PoolBits = Int where 1 <= it <= 24
 
 // In a pool, `tag` has more bits of the hash, to tell whose odds these are. It's 0 at first.
-type Cell { odds: Odds, tag: u16 = 0 }
+type Cell { odds: Odds, tag: u32 = 0 }
 
 pub type Model { cells: List<Cell>, tables: Size }
 
@@ -41,11 +41,47 @@ inline fn Table.cell_for(self, context: Int) -> Int {
 }
 
 // A context in a pool.
-pub type Key { at: Int, tag: u16 }
+pub type Key { at: Int, tag: u32 }
+
+const golden_ratio: u64 = 0x9E37_79B9_7F4A_7C15
+
+inline fn hash_of(table: Table, context: u64) -> u64 {
+  (context +% u64(table.id) *% 0xD6E8_FEB8_6659_FD93) *% golden_ratio
+}
 
 pub inline fn Pool.key(self, table: Table, context: u64) -> Key {
-  hash = (context +% u64(table.id) *% 0xD6E8_FEB8_6659_FD93) *% 0x9E37_79B9_7F4A_7C15
+  hash = hash_of(table, context)
   Key { at: @first + Int(hash >> (64 - @bits)), tag: u16.wrap(hash >> 24) | 1 }
+}
+
+// A pool for a few contexts that come again and again. A context may have any cell in its bucket,
+// so two that hash to the same place don't push each other out forever. Version 1 had no buckets.
+pub type BucketPool { pool: Pool, has_buckets: Bool, turn: u64 = 0 }
+
+const bucket_bits = 3
+
+pub fn Model.add_bucket_pool(edit self, bits: PoolBits, has_buckets: Bool) -> BucketPool {
+  require bits >= bucket_bits
+
+  BucketPool { pool: @add_pool(bits), has_buckets }
+}
+
+// Call this after each record. The turn says which cell a full bucket gives up.
+pub fn BucketPool.next_turn(edit self) { @turn = @turn +% golden_ratio }
+
+inline fn BucketPool.key(self, model: Model, table: Table, context: u64) -> Key {
+  if not @has_buckets { return @pool.key(table, context) }
+
+  hash = hash_of(table, context)
+  (home, tag) = (hash >> (64 - @pool.bits), u32.wrap(hash >> 16) | 1)
+
+  // Cells are filled in this order and never emptied, so the context can't be past an empty one.
+  for step in 0..1 << bucket_bits {
+    at = @pool.first + Int(home ^ u64(step))
+    if model.cells[at].tag == tag or model.cells[at].tag == 0 { return Key { at, tag } }
+  }
+
+  Key { at: @pool.first + Int(home ^ (@turn >> (64 - bucket_bits))), tag }
 }
 
 // Gives the key's cell to it, starting from the broader odds in the cell `parent`.
@@ -256,7 +292,13 @@ pub inline fn Tree.read(self, edit reader: Reader) -> Size {
 }
 
 // These two learn separately for each `subject`, which should be a hash.
-pub inline fn Tree.write_keyed(self, edit writer: Writer, pool: Pool, subject: u64, number: Int) {
+pub inline fn Tree.write_keyed(
+  self,
+  edit writer: Writer,
+  pool: BucketPool,
+  subject: u64,
+  number: Int,
+) {
   require 0 <= number < @limit
 
   claim writer.carries_on_from(old writer)
@@ -264,15 +306,17 @@ pub inline fn Tree.write_keyed(self, edit writer: Writer, pool: Pool, subject: u
   var node = 0
   for place in reverse 0..@nibbles {
     nibble = (number >> (4 * place)) & 15
-    writer.put_keyed(pool.key(@table, subject +% u64(node)), @table, node, nibble)
+    key = pool.key(writer.model, @table, subject +% u64(node))
+    writer.put_keyed(key, @table, node, nibble)
     node = 16 * node + 1 + nibble
   }
 }
 
-pub inline fn Tree.read_keyed(self, edit reader: Reader, pool: Pool, subject: u64) -> Size {
+pub inline fn Tree.read_keyed(self, edit reader: Reader, pool: BucketPool, subject: u64) -> Size {
   var node = 0, number = 0
   for _ in 0..@nibbles {
-    nibble = reader.get_keyed(pool.key(@table, subject +% u64(node)), @table, node)
+    key = pool.key(reader.model, @table, subject +% u64(node))
+    nibble = reader.get_keyed(key, @table, node)
     node = 16 * node + 1 + nibble
     number = 16 * number + nibble
   }

@@ -14,12 +14,15 @@ import ./range_coder { Corrupt }
 import ./recents
 import ./report { Report, Section }
 
-// How much the models remember. The format fixes this, and only tests ask for less.
+// How much the models remember. The format fixes this, and only tests and old archives ask for
+// less.
 pub data Room {
-  // All text fields share 2^16 contexts, which take 2.5 MB.
+  // All text fields share 2^16 contexts, which take 2.6 MB.
   text_pool_bits: Int = 16,
   // The most recent values that a field keeps.
   slots: Size = recents.max_slots,
+  // Whether the odds of layouts are kept in buckets, as they have been since version 2.
+  has_buckets: Bool = true,
 }
 
 // `new_clue` is followed by the clue's number, and then goes on like `laid_out`.
@@ -42,7 +45,7 @@ fn RecordModel.new(edit model: Model, schema: Schema, room: Room) -> RecordModel
     shared_fields: schema.shared_fields.map(
       field => FieldModel(edit model, field, schema, pool, room.slots)
     ),
-    choice: ChoiceModel(edit model, schema),
+    choice: ChoiceModel(edit model, schema, room.has_buckets),
     layouts: schema.layouts.map(layout => {
       layout.fields.map(field => FieldModel(edit model, field, schema, pool, room.slots))
     }),

@@ -7,7 +7,7 @@ import subprocess
 import zlib
 
 PROGRAM = os.environ["PROGRAM"]
-MAGIC = b"OVLD\x01"
+MAGIC = b"OVLD\x02"
 
 
 def head(size, payload_size, checksum):

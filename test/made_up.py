@@ -109,7 +109,7 @@ def replacing_records():
 assert run("expand", f"{HERE}/version1_replacing.ovld") == b"".join(replacing_records())
 
 # The same goes for the odds that code a layout. These records have more type codes than there's
-# room for, and then go back to the first ones. The archive is from `compress -q`, with the layouts
+# room for, and then go back to the first ones. Each version wrote its archive with the layouts
 # "record 4, code binary 3, layout a, n packed 1, layout b, n zoned 1".
 def coded_records():
     for pair in [*range(0, 10_000, 2), *range(0, 1000, 2)]:
@@ -117,4 +117,5 @@ def coded_records():
         yield (a + a + b + b) * 3
 
 
-assert run("expand", f"{HERE}/version1_codes.ovld") == b"".join(coded_records())
+for version in [1, 2]:
+    assert run("expand", f"{HERE}/version{version}_codes.ovld") == b"".join(coded_records())
