@@ -71,11 +71,11 @@ These are for a million records of the example ledger, which is 100 MB, on one c
 | bzip2 | 11.3 MB | 4 s |
 | gzip -9 | 15.9 MB | 13 s |
 
-Memory depends on the layouts, at up to about 350 KB a field, and not on the file's length. The ledger took about 10 MB, whether it was 500 KB or 5 GB long. A record that fits several layouts is priced in each, so many layouts that fit everything are slow.
+Memory grows while each field collects its recent values, and stops at a limit that the layouts set, of up to about 350 KB a field. The ledger took about 10 MB, whether it was 500 KB or 5 GB long. A record that fits several layouts is priced in each, so many layouts that fit everything are slow.
 
 ## What's proved, and what isn't
 **Getting the file back.** These parts are proved, but the whole round trip is only tested.
-- In each layout, every byte of the record is in exactly one field.
+- In each layout, every byte of the record is in exactly one field. That those are the fields that you wrote is only tested.
 - A valid packed, zoned or binary number comes back exactly from its value and sign. That covers a field's last 15 digits, or 6 binary bytes. Any before those are coded as bytes.
 - A date that's given a day number comes back from it exactly.
 - What's set aside as a field's padding is all of its padding, and nothing else.
@@ -87,7 +87,7 @@ Memory depends on the layouts, at up to about 350 KB a field, and not on the fil
 **Choosing a layout.** These are proved.
 - A field fits exactly when the table of kinds above says so. src/kinds.stet states that table, and shares no code with the program's own check.
 - A record is stored as plain bytes exactly when no layout can represent it.
-- Of the layouts that can, none has a lower price than the one that's taken, and none with the same price is likelier. A price here is for every field, though the program stops pricing a layout once it has lost. The claim leaves out a record that would crash the writer in some layout. That a price is the bits that writing really takes is only tested.
+- Of the layouts that can, none has a lower price than the one that's taken, and none with the same price is likelier. A price here is for every field, though the program stops pricing a layout once it has lost. The claim leaves out a record that would crash the writer in some layout. It's only tested that a price is the bits that writing really takes, and that the record is then written.
 - Pricing a layout writes nothing, and changes nothing that has been learned or counted for the report.
 
 **Damage and memory.** These parts are proved.
@@ -103,7 +103,7 @@ Only tested, on examples, generated layouts and records, and simulated disk fail
 - The layout that's taken is the cheapest when the record is really written in each.
 - The field that gives the layout away is found, and its codes are learned, on generated sets of 200 codes.
 - A damaged or incomplete archive is refused without a crash. So is one with right checksums and hostile sizes, layouts or coded bytes. The largest layouts that `expand` accepts unasked take under 1 GB before any records are read.
-- A file ten times as long takes no more memory, in whole runs of both commands, on files and on pipes.
+- Once the recent values have filled their slots, a file ten times as long takes no more memory, in whole runs of both commands, on files and on pipes.
 - The report's bits match the archive, and are charged to the right field and model.
 - A run that fails leaves the file named by `-o` as it was.
 
