@@ -1,10 +1,6 @@
 # Notes
 
 ## Open questions
-- SPEC.md sets no limit on layouts, but an archive carries its own, and a small forged one could exhaust memory. So `expand` refuses very large layouts unless it's given `--large-layouts`. README.md has the limits, which were picked to keep memory near 1 GB. Do any real layouts pass them?
-- SPEC.md doesn't say when a layout "can represent" a record. Here it can if every field holds what its kind allows, so one invalid digit rules a layout out. If no layout is left, the whole record is stored as plain bytes. So a file doesn't shrink at all if each record has one such field, such as a number with a leading space, or an ASCII number that ends in a sign like `{` or `J`. Should those fit?
-- A record has one overlaid area, which runs from the shared fields to its end. Fields after a COBOL REDEFINES have to be repeated in each layout, and two independent areas need a layout for each combination.
-- "Cheapest" is taken to mean the fewest bits for this record, given what has been learned from those before it. It doesn't look ahead, so where two layouts both fit, the cheaper one may not be the one that the record's author meant. The layout that wins first learns first and can keep winning, even against a type code: with three layouts of text and zoned digits, one got none of its 20,000 records, and the archive was 13% larger. Should the layouts be able to name their type codes?
 - A file that changes while it's compressed is refused only if it gets shorter. Records that are added are left out, and if it's rewritten in place, the archive has some of the old bytes and some of the new. Should any change be refused?
 - Only an input that's named on the command line is protected from the output. `compress layouts -o f < f` replaces f with its archive, and `compress layouts f >> f` adds the archive to f. Should those be refused?
 - A new output file gets the usual permissions, even if only its owner can read the input. Should it take the input's?
@@ -19,6 +15,10 @@
 7. A run that fails leaves my files as they were.
 
 ## Other rules that a user would notice
+- `expand` refuses very large layouts unless it's given `--large-layouts`, since a small forged archive could otherwise exhaust memory. README.md has the limits, which keep it near 1 GB.
+- A layout can represent a record if every field holds what its kind allows. One invalid digit rules it out, even a leading space.
+- A record has one overlaid area, which runs from the shared fields to its end. Fields after a COBOL REDEFINES have to be repeated in each layout, and two independent areas need a layout for each combination.
+- "Cheapest" means the fewest bits for this record, given what has been learned from those before it. It doesn't look ahead, and layouts don't name their type codes. So where two layouts fit, the one that wins first can keep winning, even if the record's author meant the other.
 - Fields that begin every layout alike (the same name, kind and size) count as shared, so they can be the clue to the layout.
 - The clue is one whole shared field, or the layout of the last record that had one. It can change in the middle of a file, and the report names the one in use at the end.
 - A field with more than a few thousand values may not be found as the clue.

@@ -57,7 +57,7 @@ A field is a name, a kind and a size **in bytes**. A record can have up to 32,76
 | `binary` | `COMP` | Anything, read as a signed big-endian number |
 | `filler` | `FILLER` | Anything |
 
-Padding is spaces, low values or high values, and any field may be all padding. A number can be marked as a date, with `YYYYMMDD`, `CYYMMDD`, `YYMMDD`, `YYYYDDD`, `CYYDDD`, `YYDDD`, `MMDDYYYY`, `MMDDYY`, `DDMMYYYY` or `DDMMYY`. It can still hold digits that aren't a date. A record that no layout can hold is stored as plain bytes.
+Padding is spaces, low values or high values, and any field may be all padding. A number can be marked as a date, with `YYYYMMDD`, `CYYMMDD`, `YYMMDD`, `YYYYDDD`, `CYYDDD`, `YYDDD`, `MMDDYYYY`, `MMDDYY`, `DDMMYYYY` or `DDMMYY`. It can still hold digits that aren't a date. A record that no layout can hold is stored as plain bytes. One invalid digit rules a layout out, and a leading space is one, so declare a number that's padded with spaces as `text`.
 
 A few KB of layouts can ask for gigabytes of memory, so `expand` refuses an archive whose layouts have more than 10,000 lines, 1 MB of text or 4 MB of fields in all, unless it's given `--large-layouts`. `compress` takes layouts of any size, and its report says when that option will be needed.
 
