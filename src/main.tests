@@ -1,7 +1,8 @@
 // These tests run the real main on a simulated machine.
 import server/scenarios {
-  CommandResult, check_all_or_nothing, read_file, read_file_bytes, run_command, write_file,
+  CommandResult, check_all_or_nothing, read_file, read_file_bytes, run_command, wait, write_file,
 }
+import sim
 
 const layouts_text = """
   record 8 ascii
@@ -76,6 +77,37 @@ test "the output never replaces an input" with scenarios {
     expect run_command("compress layouts in -o layouts") == refused
     expect run_command("expand in -o in") == refused
     expect read_file("in") == input and read_file("layouts") == layouts_text
+  })
+}
+
+// Changes the records just before one of a run's file operations, and returns the records in its
+// archive, or else why it failed. It's none if the run has fewer operations.
+fn outcome_of_change(changed: Str, operation: Int) -> Text? {
+  write_file("in", input)
+  write_file("out", "yesterday")
+  (result, change) = sim.pause_at_file_operation(
+    operation,
+    1m,
+    () => run_command("compress layouts in -o out -q"),
+    _ => {
+      wait(1s)
+      write_file("in", changed)
+    },
+  )
+
+  if change is none { return none }
+  if result.exit_code == 0 { return run_command("expand out").stdout }
+  expect result.exit_code == 3 and read_file("out") == "yesterday"
+  result.stderr
+}
+
+test "records that change between their opening and their end are refused" with scenarios {
+  changed: Text = each("{input}more", input.replace("C", "N"), "C0", "")
+  with_tool(() => {
+    var outcomes = List<Text>()
+    while outcome_of_change(changed, outcomes.size + 1) is some(outcome) { outcomes.push(outcome) }
+    outcomes.dedup()
+    expect outcomes == [changed, "overlaid: the file of records changed while being read\n", input]
   })
 }
 
