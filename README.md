@@ -7,7 +7,7 @@ Compresses files of fixed-length mainframe records, in which the same bytes may 
     ./overlaid compress example/ledger.layouts ledger -o ledger.ovld
     ./overlaid expand ledger.ovld | cmp - ledger
 
-Both commands read standard input if no file is named, and write to standard output without `-o`. The archive holds the layouts, so `expand` doesn't need them. The exit code is 1 for an archive that's refused, 2 for a mistake in the command or the layouts, and 3 if a file can't be read or written.
+Both commands read standard input if no file is named, and write to standard output without `-o`. The archive holds the layouts, so `expand` doesn't need them. The exit code is 1 for an archive that's refused, 2 for a mistake in the command or the layouts, and 3 if a file can't be read or written, or the records change while being read.
 
 `compress` prints a report to standard error, unless it's given `-q`. Here is part of it:
 
@@ -35,6 +35,9 @@ Both commands read standard input if no file is named, and write to standard out
     The best clue to a record's layout is its field record-type.
 
 `each` is bits per record, and the columns after it split that by model. `form` says whether a value repeats an earlier one, and which. `padding` covers a number's leading zeros too. `framing` is what's left of the archive: its copy of the layouts, its checksums and the ends of its blocks.
+
+## Your files
+If the records come from a regular file, named or redirected, and its size or modification time changes while `compress` reads it, the run exits with 3. The `-o` file stays as it was, and `expand` refuses an archive that went to standard output. A change that keeps both the size and the time is missed, and a pipe isn't checked.
 
 ## Layouts
     record 20 ebcdic              # the size in bytes, and ebcdic (the default) or ascii
@@ -106,6 +109,7 @@ Only tested, on examples, generated layouts and records, and simulated disk fail
 - Once the recent values have filled their slots, a file ten times as long takes no more memory, in whole runs of both commands, on files and on pipes.
 - The report's bits match the archive, and are charged to the right field and model.
 - A run that fails leaves the file named by `-o` as it was.
+- Records that change at any point of their reading are refused.
 
 ## The code
 Start at src/records.stet, which chooses a layout and codes a record. src/fields.stet codes one field, src/clues.stet learns what gives the layout away, and src/model.stet holds the odds and prices trials. The archive's format is at the top of src/archive.stet. src/proofs/ has the longer proofs, and the terms that the claims use.

@@ -1,7 +1,9 @@
 // The command. This is the only module that touches files.
 import cli
+import file_details
 import io
 import system
+import unix { Metadata }
 import ./archive { Damage }
 import ./layouts { Mistake }
 
@@ -38,15 +40,17 @@ table Refusal     | message: Str {
   terminal        | "an archive can't be shown on a terminal, so name a file with -o"
 }
 
+type RecordsChanged {}
+
 fn compress(options: Compress) {
   if options.output is none and Terminal.is_terminal(:output) { fail Refusal.terminal }
   refuse_to_replace(options.layouts, options.output)
   refuse_to_replace(options.input, options.output)
   layouts_text = io.read_text(options.layouts.path())
-  var input = io.reader_or_stdin(options.input?.path())
+  var input = Input.open(options.input?.path())
   var report = ""
   io.save_or_print(options.output?.path(), write => {
-    report = archive.compress(layouts_text, count => next_bytes(edit input, count), write).text()
+    report = archive.compress(layouts_text, count => input.next_records(count), write).text()
   })
 
   if not options.quiet { io.print_error(report) }
@@ -54,9 +58,9 @@ fn compress(options: Compress) {
 
 fn expand(options: Expand) {
   refuse_to_replace(options.input, options.output)
-  var input = io.reader_or_stdin(options.input?.path())
+  var input = Input.open(options.input?.path())
   io.save_or_print(options.output?.path(), write => {
-    archive.expand(count => next_bytes(edit input, count), write, options.large_layouts)
+    archive.expand(count => input.next_bytes(count), write, options.large_layouts)
   })
 }
 
@@ -68,12 +72,56 @@ fn refuse_to_replace(input: cli.File?, output: cli.File?) {
   }
 }
 
+// The records or the archive that a command reads.
+type Input {
+  reader: io.Reader,
+  // Standard input has none if it's a stream, is partly read or is open for writing too.
+  file: io.File?,
+  // What it was like when it was opened, if it's a regular file.
+  at_opening: Metadata?,
+}
+
+fn Input.open(path: Path?) -> Input {
+  file: io.File? = if path is some(named) { io.open(named) } else { io.open_stdin() }
+  at_opening = regular_metadata(file)
+  Input { reader: file?.reader() else io.stdin(), file, at_opening }
+}
+
+// Describes the file, or else standard input. Returns none unless that's a regular file.
+fn regular_metadata(file: io.File?) -> Metadata? {
+  metadata = if file is some(opened) {
+    file_details.metadata_of(opened)
+  } else {
+    try file_details.metadata("/dev/stdin", follow: true)
+  }
+
+  if metadata.kind is :file { metadata } else { none }
+}
+
 // Returns fewer than `count` bytes only at the end of the input.
-fn next_bytes(edit input: io.Reader, count: Size) -> List<u8> {
-  _ = input.fill(count)
-  bytes = copy input.buffered().first_items(count)
-  input.skip(bytes.size)
+fn Input.next_bytes(edit self, count: Size) -> List<u8> {
+  _ = @reader.fill(count)
+  bytes = copy @reader.buffered().first_items(count)
+  @reader.skip(bytes.size)
   bytes
+}
+
+// Like `next_bytes`, but fails if the file has changed. The last read is checked too, so an archive
+// of such a file never gets the frame that ends it.
+fn Input.next_records(edit self, count: Size) -> List<u8> {
+  bytes = @next_bytes(count) catch error {
+    @refuse_change()  // A read fails if the file has shrunk.
+    fail error
+  }
+
+  @refuse_change()
+  bytes
+}
+
+fn Input.refuse_change(self) {
+  before = @at_opening else return
+  now = regular_metadata(@file)
+  if now?.size != before.size or now?.modified != before.modified { fail RecordsChanged {} }
 }
 
 fn report_error(exit_code: u8, message: Str) -> u8 {
@@ -90,6 +138,7 @@ fn main() -> u8 {
       Damage(damage) => report_error(1, damage.message)
       Mistake(mistake) => report_error(2, "in the layouts, {mistake}")
       Refusal(refusal) => report_error(2, refusal.message)
+      RecordsChanged(_) => report_error(3, "the file of records changed while being read")
       io.Error(error) => report_error(3, "{error}")
     }
   }
