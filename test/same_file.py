@@ -1,5 +1,7 @@
 #!/usr/bin/env python3
 """Sends the built program's output to the files that it reads."""
+import itertools
+import os
 import subprocess
 from pathlib import Path
 
@@ -23,10 +25,11 @@ def changed_files():
     return {name: contents for name, contents in now.items() if contents != FILES[name]}
 
 
-def check_refused(command):
+def check_refused(command, emptied=None):
+    """`emptied` is a file that the shell empties before the program starts."""
     restore_files()
     result = run(command)
-    assert (result.returncode, changed_files()) == (2, {}), command
+    assert (result.returncode, changed_files()) == (2, {emptied: b""} if emptied else {}), command
     assert b"would replace a file that's being read" in result.stderr, command
 
 
@@ -37,3 +40,51 @@ check_refused("compress layouts -o f < f")
 check_refused("compress layouts f >> f")
 check_refused("compress layouts f >> layouts")
 check_refused("expand a >> a")
+
+restore_files()
+for name in FILES:
+    os.symlink(name, f"{name}.symlink")
+    os.link(name, f"{name}.link")
+
+# Each way to read a file, with the file that it reads and what it should write.
+READS = [
+    (f"{command} {way.format(name)}", name, output)
+    for command, name, output in [("compress layouts", "f", "a"), ("expand", "a", "f")]
+    for way in ["{}", "{}.symlink", "< {}", "<> {}", "/dev/stdin < {}", "/dev/fd/3 3< {}"]
+] + [
+    ("compress layouts f", "layouts", "a"),
+    ("compress layouts < f", "layouts", "a"),
+    ("compress /dev/stdin f < layouts", "layouts", "a"),
+]
+WRITES = ["-o {}", ">> {}", "1<> {}", "> {}", "-o /dev/stdout >> {}", "-o /dev/fd/4 4>> {}"]
+
+for (read, name, output), write in itertools.product(READS, WRITES):
+    for alias in [name, f"./{name}", f"{name}.symlink", f"{name}.link"]:
+        check_refused(f"{read} {write.format(alias)}", name if write == "> {}" else None)
+
+    # Any other file may be written in the same way.
+    restore_files()
+    Path("other").write_bytes(b"")
+    command = f"{read} {write.format('other')}"
+    assert (run(command).returncode, changed_files()) == (0, {}), command
+    assert Path("other").read_bytes() == FILES[output], command
+
+# Nor does a report or a message go to an input, not even the one that refuses the run.
+for (read, name, _), write in itertools.product(READS, ["-o other 2>> {}", ">> {} 2>&1"]):
+    command = f"{read} {write.format(name)}"
+    assert (run(command).returncode, changed_files()) == (2, {}), command
+
+# A device isn't a file to protect, and nor is a standard stream that the run doesn't use.
+for command in [
+    "compress layouts < /dev/null > /dev/null 2> /dev/null",
+    "compress layouts -o /dev/null < /dev/null",
+    "compress layouts /dev/null > /dev/null",
+    "compress layouts f -o other < other",
+    "compress layouts f -o other >> f",
+    "compress layouts f -o other <&- >&- 2>&-",
+]:
+    assert (run(command).returncode, changed_files()) == (0, {}), command
+
+# But a pipe that's named as both would wait for itself.
+os.mkfifo("pipe")
+check_refused("compress layouts pipe -o pipe")
