@@ -1,7 +1,6 @@
 # Notes
 
 ## Open questions
-- Only an input that's named on the command line is protected from the output. `compress layouts -o f < f` replaces f with its archive, and `compress layouts f >> f` adds the archive to f. Should those be refused?
 - A new output file gets the usual permissions, even if only its owner can read the input. Should it take the input's?
 
 ## Rules that must always hold
@@ -11,8 +10,9 @@
 4. A damaged or incomplete archive is refused. It never gives me wrong records, and never crashes the program.
 5. Memory has a limit that the layouts set, however long the file is.
 6. The report tells the truth: its bits add up to the archive's size, and each is charged to the field that spent it.
-7. A run that fails leaves my files as they were.
+7. A run that fails or is refused leaves my files as they were.
 8. `compress` never finishes an archive of a regular file whose size or modification time changed between its opening and the end of its reading.
+9. A run never writes its output over or onto a file that it reads, however either is named or redirected.
 
 ## Other rules that a user would notice
 - `expand` refuses very large layouts unless it's given `--large-layouts`, since a small forged archive could otherwise exhaust memory. README.md has the limits, which keep it near 1 GB.
@@ -26,6 +26,6 @@
 - If two layouts cost the same, the likelier one is taken.
 - Bytes after the last whole record are stored as plain bytes, and the report asks whether the record size is right.
 - Plain bytes take 8 bits each, so a file with the wrong layouts doesn't shrink.
-- `-o` won't name a file that the command line gives as an input, and `compress` won't write an archive to a terminal.
+- `-o` won't name even a pipe or a device that the command line gives as an input, and `compress` won't write an archive to a terminal.
 - Only the file of records that was opened is watched for changes. If another file takes its name during a run, the archive is of the first one.
 - If `expand` is writing to standard output when it meets damage, the blocks before the damage have already been written, and they're right.

@@ -39,6 +39,8 @@ Both commands read standard input if no file is named, and write to standard out
 ## Your files
 If the records come from a regular file, named or redirected, and its size or modification time changes while `compress` reads it, the run exits with 3. The `-o` file stays as it was, and `expand` refuses an archive that went to standard output. A change that keeps both the size and the time is missed, and a pipe isn't checked.
 
+If the output is the same regular file as an input, however either is named or redirected, the run exits with 2 before it writes. That includes `f > f`, though the shell has already emptied f. If standard error goes to an input, it exits with 2 and prints nothing. These checks look at /dev/stdin, /dev/stdout and /dev/stderr, which need /proc on Linux.
+
 ## Layouts
     record 20 ebcdic              # the size in bytes, and ebcdic (the default) or ascii
     type      text    1           # every record starts with the fields above the first layout
@@ -110,6 +112,7 @@ Only tested, on examples, generated layouts and records, and simulated disk fail
 - The report's bits match the archive, and are charged to the right field and model.
 - A run that fails leaves the file named by `-o` as it was.
 - Records that change at any point of their reading are refused.
+- No output goes to a file that the run reads, by any name, link or redirection.
 
 ## The code
 Start at src/records.stet, which chooses a layout and codes a record. src/fields.stet codes one field, src/clues.stet learns what gives the layout away, and src/model.stet holds the odds and prices trials. The archive's format is at the top of src/archive.stet. src/proofs/ has the longer proofs, and the terms that the claims use.

@@ -42,10 +42,12 @@ table Refusal     | message: Str {
 
 type RecordsChanged {}
 
+// This is refused in silence, since a message would be added to that file.
+type StderrIsInput {}
+
 fn compress(options: Compress) {
+  refuse_to_write_on([options.layouts, options.input], options.output)
   if options.output is none and Terminal.is_terminal(:output) { fail Refusal.terminal }
-  refuse_to_replace(options.layouts, options.output)
-  refuse_to_replace(options.input, options.output)
   layouts_text = io.read_text(options.layouts.path())
   var input = Input.open(options.input?.path())
   var report = ""
@@ -57,19 +59,35 @@ fn compress(options: Compress) {
 }
 
 fn expand(options: Expand) {
-  refuse_to_replace(options.input, options.output)
+  refuse_to_write_on([options.input], options.output)
   var input = Input.open(options.input?.path())
   io.save_or_print(options.output?.path(), write => {
     archive.expand(count => input.next_bytes(count), write, options.large_layouts)
   })
 }
 
-fn refuse_to_replace(input: cli.File?, output: cli.File?) {
-  if input is some(read)
-      and output is some(written)
-      and io.is_same_file(read.path(), written.path()) {
-    fail Refusal.output_is_input
+// A file that isn't named is standard input or output.
+fn refuse_to_write_on(inputs: [cli.File?], output: cli.File?) {
+  for input in inputs {
+    if is_same_regular_file(input?.path() else "/dev/stdin", "/dev/stderr") {
+      fail StderrIsInput {}
+    }
   }
+
+  for input in inputs {
+    (read, written) = (input?.path() else "/dev/stdin", output?.path() else "/dev/stdout")
+    is_clash = if input is none or output is none {
+      is_same_regular_file(read, written)
+    } else {
+      io.is_same_file(read, written)
+    }
+
+    if is_clash { fail Refusal.output_is_input }
+  }
+}
+
+fn is_same_regular_file(first: Path, second: Path) -> Bool {
+  io.is_same_file(first, second) and io.stat(first)?.kind == :file
 }
 
 // The records or the archive that a command reads.
@@ -138,6 +156,7 @@ fn main() -> u8 {
       Damage(damage) => report_error(1, damage.message)
       Mistake(mistake) => report_error(2, "in the layouts, {mistake}")
       Refusal(refusal) => report_error(2, refusal.message)
+      StderrIsInput(_) => 2
       RecordsChanged(_) => report_error(3, "the file of records changed while being read")
       io.Error(error) => report_error(3, "{error}")
     }
