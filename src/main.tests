@@ -1,6 +1,8 @@
 // These tests run the real main on a simulated machine.
+import file_details
 import server/scenarios {
-  CommandResult, check_all_or_nothing, read_file, read_file_bytes, run_command, wait, write_file,
+  CommandResult, check_all_or_nothing, main_host, read_file, read_file_bytes, remove_file,
+  run_command, wait, write_file,
 }
 import sim
 
@@ -111,6 +113,86 @@ test "records that change between their opening and their end are refused" with 
   })
 }
 
+type Permissions = Int where 0 <= it <= 0o777
+
+// Makes the records and their archive belong to a colleague and this group, with these permissions.
+fn share_inputs(mode: Permissions, group: Int) {
+  _ = archive_of_input()
+  main_host().run_function(() => {
+    file_details.set_metadata(io.Folder.open_to_edit("."), "in", mode: mode, user: 9, group: group)
+    file_details.set_metadata(
+      io.Folder.open_to_edit("."),
+      "archive",
+      mode: mode,
+      user: 9,
+      group: group,
+    )
+  })
+}
+
+// Returns the mode and group of "out", and of any file that's being written to take that name.
+fn access_to_output() -> List<(Int, Int)> {
+  main_host().run_function(() => {
+    io.list_names(".")
+      .filter(name => name == "out" or name.starts_with(".out"))
+      .filter_map(name => {
+        file_details.metadata("./{name}", follow: false).map(found => (found.mode, found.group))
+      })
+  })
+}
+
+fn each_command() -> Str { each("compress layouts in -o out", "expand archive -o out") }
+
+test "a new output is never more open than its input, even while it's written" with scenarios {
+  (command, mode) = (each_command(), each(0o600, 0o640, 0o666, 0o755))
+  with_tool(() => {
+    share_inputs(mode, 7)
+    for operation in 1..1000 {
+      (result, seen) = sim.pause_at_file_operation(
+        operation,
+        1m,
+        () => run_command(command),
+        _ => access_to_output(),
+      )
+
+      expect result.exit_code == 0 and access_to_output() == [(mode & 0o666, 7)]
+      meanwhile = seen else return
+      expect meanwhile.all(access => access.0 == 0o600 or access == (mode & 0o666, 7))
+      remove_file("out")
+    }
+  })
+}
+
+test "a new output is private if it can't take its input's group" with scenarios {
+  (command, mode) = (each_command(), each(0o644, 0o664, 0o604, 0o444))
+  with_tool(() => {
+    share_inputs(mode, 7)
+    main_host().edit_disk(disk => { (disk.user, disk.group) = (5, 5) })
+    expect run_command(command).exit_code == 0
+    expect access_to_output() == [(0o600, 5)]
+  })
+}
+
+test "a disk that ignores modes only gets a file that's no more open than its input"
+    with scenarios {
+  command = each_command()
+  (mode, disk_mode, is_allowed) = each(
+    (0o600, 0o700, true),
+    (0o644, 0o755, true),
+    (0o666, 0o644, true),
+    (0o640, 0o755, false),
+    (0o604, 0o755, false),
+    (0o644, 0o777, false),
+  )
+
+  with_tool(() => {
+    share_inputs(mode, 0)
+    main_host().edit_disk(disk => { disk.fixed_mode = disk_mode })
+    expect run_command(command).exit_code == if is_allowed { 0 } else { 3 }
+    expect access_to_output().size == Int(is_allowed)
+  })
+}
+
 test "other mistakes, and their exit codes" with scenarios {
   with_tool(() => {
     write_file("bad", "record 8\nkind text 9")
@@ -128,7 +210,7 @@ test "other mistakes, and their exit codes" with scenarios {
 test "whatever fails, the output is the old file or the whole new one" with scenarios {
   with_tool(() => {
     _ = archive_of_input()
-    write_file("out", "yesterday")
-    check_all_or_nothing(each("compress layouts in -o out", "expand archive -o out"))
+    if each(true, false) { write_file("out", "yesterday") }
+    check_all_or_nothing(each_command())
   })
 }

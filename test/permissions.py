@@ -1,8 +1,12 @@
 #!/usr/bin/env python3
 """Checks who may use the files that the built program makes."""
+import itertools
 import os
+import random
 import stat
+import struct
 import subprocess
+import sys
 from pathlib import Path
 
 
@@ -23,3 +27,75 @@ assert mode_of("a") == 0o600, oct(mode_of("a"))
 
 run('"$PROGRAM" expand a -o back')
 assert mode_of("back") == 0o600, oct(mode_of("back"))
+
+# Each way to give a command its input, and whether that's then a regular file.
+WAYS = {
+    "{run} {name}": True,
+    "{run} {name}.symlink": True,
+    "{run} < {name}": True,
+    "{run} <> {name}": True,
+    "{run} /dev/stdin < {name}": True,
+    "cat {name} | {run}": False,
+    "cat {name} | {run} /dev/stdin": False,
+}
+COMMANDS = {"f": '"$PROGRAM" compress -q layouts -o', "a": '"$PROGRAM" expand -o'}
+GROUPS = [os.getegid(), *([1234, 5678] if os.geteuid() == 0 else os.getgroups())]
+
+for name in ["f", "a", "out"]:
+    os.symlink(name, f"{name}.symlink")
+
+rng = random.Random(1)
+for (way, is_regular), (name, command), _ in itertools.product(WAYS.items(), COMMANDS.items(), range(12)):
+    mode, group = rng.randrange(0o10000) | (0o600 if "<>" in way else 0o400), rng.choice(GROUPS)
+    os.chown(name, 4321 if os.geteuid() == 0 else -1, group)
+    os.chmod(name, mode)
+    line = way.format(run=f"{command} {rng.choice(['out', 'out.symlink'])}", name=name)
+    umask = rng.choice([0, 0o022, 0o077, 0o777])
+    case = (line, oct(mode), oct(umask))
+
+    run(line, umask)
+    made = (mode_of("out"), os.stat("out").st_gid)
+    assert made == ((mode & 0o666, group) if is_regular else (0o600, os.getegid())), (case, made)
+    assert os.stat("out").st_uid == os.geteuid(), case
+
+    # Now the output exists.
+    kept = (rng.randrange(0o1000) | 0o600, rng.choice(GROUPS))
+    os.chown("out", -1, kept[1])
+    os.chmod("out", kept[0])
+    run(line, umask)
+    assert (mode_of("out"), os.stat("out").st_gid) == kept, case
+    os.remove("out")
+
+run('"$PROGRAM" compress -q layouts -o from_device < /dev/null')
+assert mode_of("from_device") == 0o600
+
+# What couldn't be an output still can't.
+for output in ["new/", "missing/out", "/dev/overlaid-test"]:
+    result = subprocess.run(f'"$PROGRAM" expand a -o {output}', shell=True, capture_output=True)
+    assert result.returncode == 3 and not os.path.exists(output), result
+
+ACL = "system.posix_acl_access"
+
+
+def acl_for_reader(user):
+    """Linux's form of: the owner may read and write, that user may read, and nobody else may."""
+    entries = [(0x01, 6, -1), (0x02, 4, user), (0x04, 0, -1), (0x10, 4, -1), (0x20, 0, -1)]
+    return struct.pack("<I", 2) + b"".join(struct.pack("<HHi", *entry) for entry in entries)
+
+
+os.mkdir("folder")
+try:
+    os.setxattr("folder", "system.posix_acl_default", acl_for_reader(1111))
+except (AttributeError, OSError):
+    print("this disk has no access lists to try")
+    sys.exit()
+
+# The folder's list doesn't let in someone whom the input keeps out.
+os.chmod("f", 0o640)
+run(f"{COMMANDS['f']} folder/out f")
+assert mode_of("folder/out") == 0o640 and ACL not in os.listxattr("folder/out")
+
+# This file's mode is 0640 too, but its group may not read it.
+os.setxattr("f", ACL, acl_for_reader(2222))
+run(f"{COMMANDS['f']} out f")
+assert os.getxattr("out", ACL) == acl_for_reader(2222)
