@@ -1,7 +1,7 @@
 # Notes
 
 ## Open questions
-- A new output file gets the usual permissions, even if only its owner can read the input. Should it take the input's?
+- A disk that ignores modes, such as FAT or some shares, can't give a new `-o` file its input's permissions. Rule 10 is kept there, so a run whose file would be more open than its input exits with 3, and `>` is the way round it. Is that what operators want?
 
 ## Rules that must always hold
 1. I get my file back byte for byte, whatever is in it: invalid digits, unusual signs, rubbish in unused space, or a last record that's cut short.
@@ -13,6 +13,7 @@
 7. A run that fails or is refused leaves my files as they were.
 8. `compress` never finishes an archive of a regular file whose size or modification time changed between its opening and the end of its reading.
 9. A run never writes its output over or onto a file that it reads, however either is named or redirected.
+10. A new `-o` file never gives other users a permission that its input doesn't, even while it's being written.
 
 ## Other rules that a user would notice
 - `expand` refuses very large layouts unless it's given `--large-layouts`, since a small forged archive could otherwise exhaust memory. README.md has the limits, which keep it near 1 GB.
@@ -28,4 +29,5 @@
 - Plain bytes take 8 bits each, so a file with the wrong layouts doesn't shrink.
 - `-o` won't name even a pipe or a device that the command line gives as an input, and `compress` won't write an archive to a terminal.
 - Only the file of records that was opened is watched for changes. If another file takes its name during a run, the archive is of the first one.
+- A new `-o` file belongs to whoever ran the command, even root. The input's owner then counts as one of its group or of everyone else. It takes its input's access list, or has none, whatever its folder would hand down.
 - If `expand` is writing to standard output when it meets damage, the blocks before the damage have already been written, and they're right.

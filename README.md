@@ -39,7 +39,11 @@ Both commands read standard input if no file is named, and write to standard out
 ## Your files
 If the records come from a regular file, named or redirected, and its size or modification time changes while `compress` reads it, the run exits with 3. The `-o` file stays as it was, and `expand` refuses an archive that went to standard output. A change that keeps both the size and the time is missed, and a pipe isn't checked.
 
-If the output is the same regular file as an input, however either is named or redirected, the run exits with 2 before it writes. That includes `f > f`, though the shell has already emptied f. If standard error goes to an input, it exits with 2 and prints nothing. These checks look at /dev/stdin, /dev/stdout and /dev/stderr, which need /proc on Linux.
+If the output is the same regular file as an input, however either is named or redirected, the run exits with 2 before it writes. That includes `f > f`, though the shell has already emptied f. If standard error goes to an input, it exits with 2 and prints nothing.
+
+A new `-o` file takes the read and write permissions and the group of the records or archive being read, whatever the umask. It gets 0600 if it can't take that group, or if the input isn't a regular file. An existing output keeps its own permissions, and a file that the shell makes for `>` gets the shell's.
+
+Redirected files are found through /dev/stdin, /dev/stdout and /dev/stderr, so on Linux these guards need /proc.
 
 ## Layouts
     record 20 ebcdic              # the size in bytes, and ebcdic (the default) or ascii
@@ -102,6 +106,7 @@ Memory grows while each field collects its recent values, and stops at a limit t
 Checked at run time:
 - `expand` compares a CRC-32 of everything so far before it writes each block. That finds accidents. Someone who can change the checksums too can make a sound archive of other records.
 - `compress` stops if a block comes out longer than `expand` would accept.
+- Before a new `-o` file gets any bytes, its mode is read back. The run stops if that lets others read or write more than the input's does.
 
 Only tested, on examples, generated layouts and records, and simulated disk failures:
 - A whole file comes back byte for byte. The files are long enough to fill and replace a field's recent values, and have all ten date formats. Archives that both versions of the format wrote still expand.
@@ -113,6 +118,7 @@ Only tested, on examples, generated layouts and records, and simulated disk fail
 - A run that fails leaves the file named by `-o` as it was.
 - Records that change at any point of their reading are refused.
 - No output goes to a file that the run reads, by any name, link or redirection.
+- A new `-o` file takes its input's permissions, group and access list, and is never more open while it's written.
 
 ## The code
-Start at src/records.stet, which chooses a layout and codes a record. src/fields.stet codes one field, src/clues.stet learns what gives the layout away, and src/model.stet holds the odds and prices trials. The archive's format is at the top of src/archive.stet. src/proofs/ has the longer proofs, and the terms that the claims use.
+Start at src/records.stet, which chooses a layout and codes a record. src/fields.stet codes one field, src/clues.stet learns what gives the layout away, and src/model.stet holds the odds and prices trials. The archive's format is at the top of src/archive.stet. src/main.stet and src/outputs.stet guard the user's files. src/proofs/ has the longer proofs, and the terms that the claims use.

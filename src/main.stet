@@ -1,8 +1,11 @@
 // The command. This is the only module that touches files.
+part outputs
+
 import cli
+import file_changes { SaveOptions }
 import file_details
 import io
-import system
+import system { OpenFile }
 import unix { Metadata }
 import ./archive { Damage }
 import ./layouts { Mistake }
@@ -49,10 +52,12 @@ fn compress(options: Compress) {
   refuse_to_write_on([options.layouts, options.input], options.output)
   if options.output is none and Terminal.is_terminal(:output) { fail Refusal.terminal }
   layouts_text = io.read_text(options.layouts.path())
-  var input = Input.open(options.input?.path())
+  input = Input.open(options.input?.path())
+  var reader = input.reader()
   var report = ""
-  io.save_or_print(options.output?.path(), write => {
-    report = archive.compress(layouts_text, count => input.next_records(count), write).text()
+  write_output(options.output?.path(), input, write => {
+    report =
+      archive.compress(layouts_text, count => input.next_records(edit reader, count), write).text()
   })
 
   if not options.quiet { io.print_error(report) }
@@ -60,9 +65,10 @@ fn compress(options: Compress) {
 
 fn expand(options: Expand) {
   refuse_to_write_on([options.input], options.output)
-  var input = Input.open(options.input?.path())
-  io.save_or_print(options.output?.path(), write => {
-    archive.expand(count => input.next_bytes(count), write, options.large_layouts)
+  input = Input.open(options.input?.path())
+  var reader = input.reader()
+  write_output(options.output?.path(), input, write => {
+    archive.expand(count => next_bytes(edit reader, count), write, options.large_layouts)
   })
 }
 
@@ -92,7 +98,7 @@ fn is_same_regular_file(first: Path, second: Path) -> Bool {
 
 // The records or the archive that a command reads.
 type Input {
-  reader: io.Reader,
+  is_named: Bool,
   // Standard input has none if it's a stream, is partly read or is open for writing too.
   file: io.File?,
   // What it was like when it was opened, if it's a regular file.
@@ -101,9 +107,10 @@ type Input {
 
 fn Input.open(path: Path?) -> Input {
   file: io.File? = if path is some(named) { io.open(named) } else { io.open_stdin() }
-  at_opening = regular_metadata(file)
-  Input { reader: file?.reader() else io.stdin(), file, at_opening }
+  Input { is_named: path is not none, at_opening: regular_metadata(file), file }
 }
+
+fn Input.reader(self) -> io.Reader { @file?.reader() else io.stdin() }
 
 // Describes the file, or else standard input. Returns none unless that's a regular file.
 fn regular_metadata(file: io.File?) -> Metadata? {
@@ -117,17 +124,17 @@ fn regular_metadata(file: io.File?) -> Metadata? {
 }
 
 // Returns fewer than `count` bytes only at the end of the input.
-fn Input.next_bytes(edit self, count: Size) -> List<u8> {
-  _ = @reader.fill(count)
-  bytes = copy @reader.buffered().first_items(count)
-  @reader.skip(bytes.size)
+fn next_bytes(edit reader: io.Reader, count: Size) -> List<u8> {
+  _ = reader.fill(count)
+  bytes = copy reader.buffered().first_items(count)
+  reader.skip(bytes.size)
   bytes
 }
 
 // Like `next_bytes`, but fails if the file has changed. The last read is checked too, so an archive
 // of such a file never gets the frame that ends it.
-fn Input.next_records(edit self, count: Size) -> List<u8> {
-  bytes = @next_bytes(count) catch error {
+fn Input.next_records(self, edit reader: io.Reader, count: Size) -> List<u8> {
+  bytes = next_bytes(edit reader, count) catch error {
     @refuse_change()  // A read fails if the file has shrunk.
     fail error
   }
@@ -158,6 +165,7 @@ fn main() -> u8 {
       Refusal(refusal) => report_error(2, refusal.message)
       StderrIsInput(_) => 2
       RecordsChanged(_) => report_error(3, "the file of records changed while being read")
+      OutputTooOpen(_) => report_error(3, "this disk can't keep the output as private as the input")
       io.Error(error) => report_error(3, "{error}")
     }
   }

@@ -1,0 +1,86 @@
+// Writes a command's output, and decides who may use it.
+part of main
+
+const private_mode = 0o600
+const read_and_write = 0o666
+
+// The output is on a disk that ignores modes, as FAT does.
+type OutputTooOpen {}
+
+// Like `io.save_or_print`, but a new file takes the input's permissions before it gets any bytes.
+fn write_output<E>(
+  output: Path?,
+  input: Input,
+  fill: fn(fn([u8]) fails io.Error) fails E | io.Error,
+) {
+  // This covers an existing output that's removed just before its save.
+  system.private_file_modes()
+  if output is some(path) and io.stat(path) is none {
+    check_can_save(path)
+    save_new_like(path, input, fill)
+  } else {
+    io.save_or_print(output, fill)
+  }
+}
+
+type OnlyChecking {}
+
+// Fails where a plain save would, as for a mistyped name in /dev.
+fn check_can_save(path: Path) {
+  io.save_with(path, _ => fail OnlyChecking {}) catch OnlyChecking(_) {}
+}
+
+fn save_new_like<E>(
+  path: Path,
+  input: Input,
+  fill: fn(fn([u8]) fails io.Error) fails E | io.Error,
+) {
+  options = SaveOptions { mode: private_mode }
+  file_details.with_parent(file_details.resolve_link(path), (folder, name) => {
+    file_changes.with_uncommitted_file_in(folder, name, options, draft => {
+      if draft.replaces is none { input.give_permissions(draft.file) }
+      var size = 0
+      fill(bytes => {
+        if Disk.write_at(draft.file, size, bytes) is :failed(reason) { fail io.error(path, reason) }
+        size += bytes.size
+      })
+
+      draft.commit()
+    })
+  })
+}
+
+// The draft is private at first, and stays so unless it can take a regular input's group.
+fn Input.give_permissions(self, draft: OpenFile) {
+  owner = file_details.metadata_of(draft).user
+  is_copied = @copy_permissions(draft) catch error {
+    if error.reason is not :denied | :invalid | :unsupported { fail error }
+    false
+  }
+
+  // The umask may have narrowed a private draft, and a copy by root changes its owner.
+  file_details.set_metadata(draft, mode: if is_copied { none } else { private_mode }, user: owner)
+
+  made = file_details.metadata_of(draft)
+  if made.mode & 0o066 & ~@widest_mode_for(made.group) != 0 { fail OutputTooOpen {} }
+}
+
+// This copies any access list too, without which the same mode could let in other people.
+fn Input.copy_permissions(self, draft: OpenFile) -> Bool {
+  metadata = @at_opening else return false
+  file_details.set_metadata(draft, group: metadata.group)
+  if @is_named and @file is some(file) {
+    return file_details.copy_permissions(file, draft, read_and_write)
+  }
+
+  // The limits only let an access list be read from a file that was opened by a name.
+  file_details.copy_permissions(io.open("/dev/stdin"), draft, read_and_write)
+}
+
+// Returns the most that a file of this group can allow others, and still no more than the input.
+fn Input.widest_mode_for(self, group: Int) -> Int {
+  metadata = @at_opening else return 0
+  if group == metadata.group { return metadata.mode }
+  everyone = metadata.mode & (metadata.mode >> 3) & 0o7
+  (everyone << 3) | everyone
+}
