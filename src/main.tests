@@ -62,6 +62,42 @@ test "an empty file has a report too, and comes back" with scenarios {
   })
 }
 
+test "ASCII numbers may end in a letter or a brace for their sign" with scenarios {
+  pay = "record 6 ascii\ntype text 1\nlayout pay\namount zoned 5\n"
+  (described, records, expected_rows) = each(
+    (
+      pay,
+      `P0012{P0012AP0012BP0012CP0012DP0012EP0012FP0012GP0012HP0012I`
+        + `P0012}P0012JP0012KP0012LP0012MP0012NP0012OP0012PP0012QP0012R`,
+      ("layout pay 20 ", "plain bytes 0 "),
+    ),
+    (
+      "record 20 ascii\nlayout wide\nbalance zoned 19\nunits zoned 1\n",
+      `123456789012345678R{000000000000000000}I999999999999999999IJ`,
+      ("layout wide 3 ", "plain bytes 0 "),
+    ),
+    (
+      pay,
+      `P00000P0000{P0000}P0000pP00421P0042AP0042JP0042qP0042SP0042|P00A21P  421P00`,
+      ("layout pay 8 ", "plain bytes 4 "),
+    ),
+  )
+
+  with_tool(() => {
+    write_file("layouts", described)
+    write_file("in", records)
+    result = run_command(
+      each("compress layouts in -o archive", "compress layouts -o archive"),
+      input: records,
+    )
+    rows = result.stderr.lines().map(line => line.words().list().join(" "))
+    expect result.exit_code == 0 and result.stdout == ""
+    expect rows.any(row => row.starts_with(expected_rows.0))
+    expect rows.any(row => row.starts_with(expected_rows.1))
+    expect run_command("expand archive") == CommandResult { stdout: records }
+  })
+}
+
 test "a damaged archive leaves the output as it was" with scenarios {
   with_tool(() => {
     archive = archive_of_input()
