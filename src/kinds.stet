@@ -42,10 +42,14 @@ spec fn is_byte_of_number(
   match (storage, charset) {
     (:packed, _) => high <= 9 and if is_last { low >= 0xA } else { low <= 9 }
     (:zoned, :ebcdic) => low <= 9 and if is_last { high >= 0xA } else { high == 0xF }
-    (:zoned, :ascii) => low <= 9 and (high == 3 or (is_last and high == 7))
+    (:zoned, :ascii) => (low <= 9 and (high == 3 or (is_last and high == 7)))
+      or (is_last and is_signed_digit(16 * high + low))
     (:binary, _) => true
   }
 }
+
+// These are the ASCII for { and }, and for A to R.
+spec fn is_signed_digit(byte: Int) -> Bool { byte == 0x7B or byte == 0x7D or 0x41 <= byte <= 0x52 }
 
 pub spec fn holds(kind: Kind, charset: Charset, bytes: [u8]) -> Bool {
   require bytes.size >= 1

@@ -11,6 +11,9 @@ const date_formats: List<Text> = [
   "DDMMYY",
 ]
 
+// The last byte of a zoned number in ASCII, for +0 to +9 and then -0 to -9.
+pub const signed_digits = `{ABCDEFGHI}JKLMNOPQR`
+
 fn field_lines(edit rng: random.Rng, size: Int) -> Text {
   var lines = "", left = size
   while left > 0 and rng.below(6) > 0 {
@@ -95,7 +98,13 @@ fn value(edit rng: random.Rng, field: Field, charset: Charset, time: Int?) -> Li
     }
     :number(:zoned) => {
       made = digits(edit rng, number, 10, size)
-      List.filled_by(size, at => 16 * (if at == size - 1 { sign } else { zone }) + made[at])
+      last = if charset is :ascii and rng.chance(0.5) {
+        Int(signed_digits[10 * rng.below(2) + made[size - 1]])
+      } else {
+        16 * sign + made[size - 1]
+      }
+
+      made[..size - 1].map(digit => 16 * zone + digit) + [last]
     }
     :number(:binary) => {
       is_negative = rng.chance(0.2)
@@ -155,9 +164,10 @@ pub fn looks_fitting(field: Field, charset: Charset, record: [u8]) -> Bool {
     :number(:packed) =>
       dump.bytes[..dump.size - 1].all(c => c.is_digit()) and not last[1].is_digit()
     :number(:zoned) => {
-      dump.bytes.chunks(2).all(pair => pair[1].is_digit())
-        and dump.bytes[..dump.size - 2].chunks(2).all(pair => pair[0] == zone[0])
-        and signs.bytes.has(last[0])
+      is_signed_digit =
+        charset is :ascii and signed_digits.bytes.has(record[field.start + field.size - 1])
+      dump.bytes[..dump.size - 2].chunks(2).all(pair => pair[0] == zone[0] and pair[1].is_digit())
+        and (is_signed_digit or (signs.bytes.has(last[0]) and last[1].is_digit()))
     }
   }
 }

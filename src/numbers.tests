@@ -16,7 +16,9 @@ fn looks_valid(storage: Storage, charset: Charset, pair: u16) -> Bool {
   match (storage, charset) {
     (:packed, _) => a.is_digit() and b.is_digit() and c.is_digit() and not d.is_digit()
     (:zoned, :ebcdic) => a == 'F' and b.is_digit() and not c.is_digit() and d.is_digit()
-    (:zoned, :ascii) => a == '3' and b.is_digit() and c is '3' | '7' and d.is_digit()
+    (:zoned, :ascii) => a == '3'
+      and b.is_digit()
+      and ((c is '3' | '7' and d.is_digit()) or `{ABCDEFGHI}JKLMNOPQR`.bytes.has(u8.wrap(pair)))
     (:binary, _) => true
   }
 }

@@ -166,6 +166,31 @@ test "a type code that has been found is learned, even if its values have simila
   expect report.clue == "code" and report.choice_bits < 200.0
 }
 
+test "ASCII numbers shrink alike, however their signs are written" (seed: u64) {
+  var rng = random.new(seed)
+  size = rng.between(1, 20)
+  schema = layouts.parse("record {size} ascii\nlayout a\nn zoned {size}")
+  limit = 10.pow(rng.between(1, min(size, 18)))
+  (step, minus_odds) = (rng.below(3), rng.float())
+  numbers = List.filled_by(2000, at => {
+    ((if step == 0 { rng.below(limit) } else { step * at % limit }), rng.chance(minus_odds))
+  })
+
+  coded_sizes = ["0123456789pqrstuvwxy"[..], made_up.signed_digits].map(last_bytes => {
+    block = numbers.flat_map(((number, is_minus)) => {
+      last = last_bytes[10 * Int(is_minus) + number % 10]
+      concat([number.zero_pad(size).bytes[..size - 1], [last]])
+    })
+
+    var compressor = Compressor(schema), expander = Expander(schema)
+    coded = compressor.compress(block)
+    expect expander.expand(coded, block.size) == block
+    coded.size
+  })
+
+  expect 100 * coded_sizes[1] <= 102 * coded_sizes[0]
+}
+
 test "records that fit nothing take hardly more room than they did" {
   var rng = random.new(1), compressor = Compressor(layouts.parse(payment_or_note))
   block = List.filled_by(4000, at => if at % 4 == 0 { u8(1) } else { u8(rng.below(256)) })
