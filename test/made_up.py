@@ -119,3 +119,16 @@ def coded_records():
 
 for version in [1, 2]:
     assert run("expand", f"{HERE}/version{version}_codes.ovld") == b"".join(coded_records())
+
+
+# Version 2 stored a number with a sign like { or J as text or plain bytes. Each version wrote its
+# archive with the layouts "record 7 ascii, k text 1, layout a, n zoned 5, layout b, t text 6".
+def signed_records():
+    for serial in range(2000):
+        key = zlib.crc32(b"%d" % serial)
+        last = b"0123456789pqrstuvwxy{ABCDEFGHI}JKLMNOPQR"[key % 40]
+        yield b"P%04d%c%c" % (key % 47 if key % 3 else serial, last, b" \t"[serial % 2])
+
+
+for version in [2]:
+    assert run("expand", f"{HERE}/version{version}_signs.ovld") == b"".join(signed_records())
