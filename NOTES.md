@@ -4,7 +4,7 @@
 - A disk that ignores modes, such as FAT or some shares, can't give a new `-o` file its input's permissions. Rule 10 is kept there, so a run whose file would be more open than its input exits with 3, and `>` is the way round it. Is that what operators want?
 
 ## Rules that must always hold
-1. I get my file back byte for byte, whatever is in it: invalid digits, unusual signs, rubbish in unused space, or a last record that's cut short.
+1. I get my file back byte for byte, whatever is in it: invalid digits, unusual signs, rubbish in unused space, or a last record that's cut short. Archives of earlier versions still expand.
 2. Each record takes the cheapest of the layouts that can represent it.
 3. A record that fits no layout is stored as plain bytes, and the run goes on. No other record is stored that way.
 4. A damaged or incomplete archive is refused. It never gives me wrong records, and never crashes the program.
@@ -23,7 +23,7 @@
 - Fields that begin every layout alike (the same name, kind and size) count as shared, so they can be the clue to the layout.
 - The clue is one whole shared field, or the layout of the last record that had one. It can change in the middle of a file, and the report names the one in use at the end.
 - A field with more than a few thousand values may not be found as the clue.
-- `compress` writes version 2 of the format, and `expand` reads versions 1 and 2.
+- `compress` writes version 4 of the format, and `expand` reads versions 1, 2 and 4. There's no 3, which one flipped bit would turn into 1 or 2.
 - If two layouts cost the same, the likelier one is taken.
 - Bytes after the last whole record are stored as plain bytes, and the report asks whether the record size is right.
 - Plain bytes take 8 bits each, so a file with the wrong layouts doesn't shrink.

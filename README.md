@@ -62,7 +62,7 @@ A field is a name, a kind and a size **in bytes**. A record can have up to 32,76
 |-|-|-|
 | `text` | `PIC X` | Printable characters, padded on the right |
 | `packed` | `COMP-3` | Two digits to a byte, and a sign from A to F |
-| `zoned` | `PIC 9`, `PIC S9` | A digit to a byte. The last one's zone is the sign: A to F, or 3 or 7 in ASCII |
+| `zoned` | `PIC 9`, `PIC S9` | A digit to a byte. The last one's zone is the sign: A to F, or 3 or 7 in ASCII. In ASCII the last byte may also be `{` or `A` to `I` for +0 to +9, and `}` or `J` to `R` for −0 to −9 |
 | `binary` | `COMP` | Anything, read as a signed big-endian number |
 | `filler` | `FILLER` | Anything |
 
@@ -109,7 +109,8 @@ Checked at run time:
 - Before a new `-o` file gets any bytes, its mode is read back. The run stops if that lets others read or write more than the input's does.
 
 Only tested, on examples, generated layouts and records, and simulated disk failures:
-- A whole file comes back byte for byte. The files are long enough to fill and replace a field's recent values, and have all ten date formats. Archives that both versions of the format wrote still expand.
+- A whole file comes back byte for byte. The files are long enough to fill and replace a field's recent values, and have all ten date formats. Archives that each version of the format wrote still expand.
+- ASCII numbers that end in a letter or a brace take at most 2% more than with zones 3 and 7.
 - The layout that's taken is the cheapest when the record is really written in each.
 - The field that gives the layout away is found, and its codes are learned, on generated sets of 200 codes.
 - A damaged or incomplete archive is refused without a crash. So is one with right checksums and hostile sizes, layouts or coded bytes. The largest layouts that `expand` accepts unasked take under 1 GB before any records are read.

@@ -13,8 +13,10 @@ import ./layouts { Schema }
 import ./records { Compressor, Expander, Room }
 import ./report { Report }
 
-// The last byte is the format's version. Any change to what a model learns needs a new one.
-const magic = [u8('O'), 'V', 'L', 'D', 2]
+// The last byte is the format's version. Any change to what a model learns needs a new one. No
+// checksum covers it, so versions differ in at least two bits, and there's no 3.
+const magic = [u8('O'), 'V', 'L', 'D', 4]
+const version_2_magic = [u8('O'), 'V', 'L', 'D', 2]
 const version_1_magic = [u8('O'), 'V', 'L', 'D', 1]
 
 const frame_head_size = 16
@@ -130,7 +132,8 @@ pub fn expand<E>(
 
 // Returns the models' room in an archive that starts this way, or none if it's no known version.
 fn room_for(start: [u8]) -> Room? {
-  if start == magic { return Room {} }
+  // Version 2 only lacks the overpunched signs of ASCII, which it never put in a number.
+  if start == magic or start == version_2_magic { return Room {} }
   if start == version_1_magic { Room { has_buckets: false } } else { none }
 }
 

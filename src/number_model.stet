@@ -144,7 +144,7 @@ pub inline fn can_hold(storage: Storage, charset: Charset, bytes: [u8]) -> Bool 
 // Returns none for a blank field.
 inline fn NumberModel.number_in(self, bytes: [u8]) -> Number? {
   if not numbers.is_valid(@storage, @charset, bytes) { return none }
-  numbers.parse(@storage, bytes[@lead_size..])
+  numbers.parse(@storage, @charset, bytes[@lead_size..])
 }
 
 // What's coded for a value, which is its day number in a date's field. It's none for an odd date.

@@ -10,7 +10,8 @@ pub type Value = Int where 0 <= it < value_limit
 pub type Nibble = Int where 0 <= it < 16
 
 // The sign is kept as it was written, so +0, -0 and each way to write a plus all differ. In a
-// binary number it's the top bit, and if that's set, `value` is the complement of the others.
+// binary number it's the top bit, and if that's set, `value` is the complement of the others. An
+// overpunched one is 0xC or 0xD.
 pub data Number { value: Value, sign: Nibble }
 
 // The most bytes that make one Number. A longer field's Number is its last bytes.
@@ -33,8 +34,8 @@ pub inline fn is_valid(storage: Storage, charset: Charset, bytes: [u8]) -> Bool 
     :zoned => {
       zero = charset.digit_zone << 4
       leading.all(byte => byte -% zero < 10)
-        and last & 15 < 10
-        and is_zoned_sign(charset, last >> 4)
+        and ((last & 15 < 10 and is_zoned_sign(charset, last >> 4))
+          or is_overpunched(charset, last))
     }
     :binary => true
   }
@@ -46,11 +47,35 @@ table is_zoned_sign(charset: Charset, zone: u8) -> Bool {
   _       | _          => false
 }
 
+// EBCDIC's digits in the zones C and D are also letters and braces, and are translated to ASCII as
+// those. Such a byte is "overpunched".
+table is_overpunched(charset: Charset, byte: u8) -> Bool {
+  :ascii | '{' or '}' or 'A'..='R' => true
+  _      | _                       => false
+}
+
+// Returns a zoned number's last byte as a sign and a digit, with a nibble for each.
+table unpunched(charset: Charset, byte: u8) -> u8 {
+  :ascii | '{'       => 0xC0
+  :ascii | 'A'..='I' => byte - 'A' + 0xC1
+  :ascii | '}'       => 0xD0
+  :ascii | 'J'..='R' => byte - 'J' + 0xD1
+  _      | _         => byte
+}
+
+table punched(charset: Charset, nibbles: u8) -> u8 {
+  :ascii | 0xC0        => '{'
+  :ascii | 0xC1..=0xC9 => nibbles - 0xC1 + 'A'
+  :ascii | 0xD0        => '}'
+  :ascii | 0xD1..=0xD9 => nibbles - 0xD1 + 'J'
+  _      | _           => nibbles
+}
+
 // The bytes have to be valid.
-pub inline fn parse(storage: Storage, bytes: [u8]) -> Number {
+pub inline fn parse(storage: Storage, charset: Charset, bytes: [u8]) -> Number {
   require 1 <= bytes.size <= number_size_limit(storage)
 
-  claim is_written_as(result, storage, bytes)
+  claim is_written_as(result, storage, charset, bytes)
 
   (leading, last) = (bytes[..bytes.size - 1], Int(bytes[bytes.size - 1]))
   var value = 0
@@ -65,13 +90,14 @@ pub inline fn parse(storage: Storage, bytes: [u8]) -> Number {
       Number { value: 10 * value + (last >> 4), sign: last & 15 }
     }
     :zoned => {
-      for at, byte in bytes {
+      for at, byte in leading {
         invariant value == leading_value(:zoned, 0, bytes[..at])
 
         value = 10 * value + Int(byte & 15)
       }
 
-      Number { value, sign: last >> 4 }
+      nibbles = Int(unpunched(charset, u8(last)))
+      Number { value: 10 * value + (nibbles & 15), sign: nibbles >> 4 }
     }
     :binary => {
       sign = Int(bytes[0] >> 7)
@@ -115,7 +141,7 @@ pub inline fn print(storage: Storage, charset: Charset, number: Number, edit byt
       }
     }
     :zoned => {
-      bytes[last] = (u8(number.sign) << 4) | u8(left % 10)
+      bytes[last] = punched(charset, (u8(number.sign) << 4) | u8(left % 10))
       left /= 10
       for at in reverse 0..last {
         invariant every source: List<u8> {
@@ -161,11 +187,11 @@ pub fn prints_what_it_parsed(
   claim never panics
   claim result and printed == bytes
 
-  number = parse(storage, bytes)
+  number = parse(storage, charset, bytes)
   print(storage, charset, number, edit printed)
 }
 
-// The value of a number's first bytes, if a packed one's sign isn't among them.
+// The value of a number's first bytes, if a packed or zoned one's sign isn't among them.
 spec fn leading_value(storage: Storage, sign: Int, bytes: [u8]) -> Int {
   claim result >= 0
 
@@ -178,17 +204,31 @@ spec fn leading_value(storage: Storage, sign: Int, bytes: [u8]) -> Int {
   }
 }
 
-spec fn is_written_as(number: Number, storage: Storage, bytes: [u8]) -> Bool {
+spec fn is_written_as(number: Number, storage: Storage, charset: Charset, bytes: [u8]) -> Bool {
   last = bytes.last() else return false
   match storage {
     :packed => number.sign == last % 16
       and number.value == 10 * leading_value(:packed, 0, bytes[..bytes.size - 1]) + last / 16
-    :zoned => number.sign == last / 16 and number.value == leading_value(:zoned, 0, bytes)
+    :zoned => {
+      (sign, digit) = sign_and_digit(charset, last)
+      number.sign == sign
+        and number.value == 10 * leading_value(:zoned, 0, bytes[..bytes.size - 1]) + digit
+    }
     :binary =>
       number.sign == bytes[0] / 128 and number.value == leading_value(:binary, number.sign, bytes)
   }
 }
 
+spec fn sign_and_digit(charset: Charset, last: Int) -> (Int, Int) {
+  match (charset, last) {
+    (:ascii, 0x7B) => (0xC, 0)
+    (:ascii, 0x41..=0x49) => (0xC, last - 0x40)
+    (:ascii, 0x7D) => (0xD, 0)
+    (:ascii, 0x4A..=0x52) => (0xD, last - 0x49)
+    else => (last / 16, last % 16)
+  }
+}
+
 spec fn is_source(bytes: [u8], number: Number, storage: Storage, charset: Charset) -> Bool {
-  kinds.is_number(bytes, storage, charset) and is_written_as(number, storage, bytes)
+  kinds.is_number(bytes, storage, charset) and is_written_as(number, storage, charset, bytes)
 }

@@ -1,13 +1,15 @@
-expect parse(:packed, [0x01, 0x23, 0x4D]) == Number { value: 1234, sign: 0xD }
-expect parse(:packed, [0x0D]) == Number { value: 0, sign: 0xD }
-expect parse(:zoned, [0xF0, 0xF4, 0xC2]) == Number { value: 42, sign: 0xC }
-expect parse(:zoned, "04r") == Number { value: 42, sign: 7 }
-expect parse(:binary, [0x01, 0x02]) == Number { value: 258, sign: 0 }
-expect parse(:binary, [0xFF, 0xFE]) == Number { value: 1, sign: 1 }
+expect parse(:packed, :ebcdic, [0x01, 0x23, 0x4D]) == Number { value: 1234, sign: 0xD }
+expect parse(:packed, :ebcdic, [0x0D]) == Number { value: 0, sign: 0xD }
+expect parse(:zoned, :ebcdic, [0xF0, 0xF4, 0xC2]) == Number { value: 42, sign: 0xC }
+expect parse(:zoned, :ascii, "04r") == Number { value: 42, sign: 7 }
+expect parse(:zoned, :ascii, `0012{`) == Number { value: 120, sign: 0xC }
+expect parse(:zoned, :ascii, "0012J") == Number { value: 121, sign: 0xD }
+expect parse(:binary, :ebcdic, [0x01, 0x02]) == Number { value: 258, sign: 0 }
+expect parse(:binary, :ebcdic, [0xFF, 0xFE]) == Number { value: 1, sign: 1 }
 
 fn comes_back(storage: Storage, charset: Charset, bytes: [u8]) -> Bool {
   var printed = List.filled(bytes.size, u8(0xAA))
-  print(storage, charset, parse(storage, bytes), edit printed) and printed == bytes
+  print(storage, charset, parse(storage, charset, bytes), edit printed) and printed == bytes
 }
 
 // This reads the bytes as a dump shows them.
@@ -35,6 +37,7 @@ test "every pair of bytes is judged rightly, and comes back if it's valid" {
 test "the longest numbers come back" {
   expect comes_back(:packed, :ebcdic, List.filled(7, u8(0x99)) + [0x9B])
   expect comes_back(:zoned, :ebcdic, List.filled(15, u8(0xF9)))
+  expect comes_back(:zoned, :ascii, "99999999999999R")
   expect comes_back(:binary, :ebcdic, [0x80, 0, 0, 0, 0, 0])
   expect comes_back(:binary, :ebcdic, [0x7F, 0xFF, 0xFF, 0xFF, 0xFF, 0xFF])
 }

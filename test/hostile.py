@@ -7,7 +7,7 @@ import subprocess
 import zlib
 
 PROGRAM = os.environ["PROGRAM"]
-MAGIC = b"OVLD\x02"
+MAGIC = b"OVLD\x04"
 
 
 def head(size, payload_size, checksum):

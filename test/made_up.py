@@ -130,5 +130,5 @@ def signed_records():
         yield b"P%04d%c%c" % (key % 47 if key % 3 else serial, last, b" \t"[serial % 2])
 
 
-for version in [2]:
+for version in [2, 4]:
     assert run("expand", f"{HERE}/version{version}_signs.ovld") == b"".join(signed_records())
