@@ -29,5 +29,6 @@
 - Plain bytes take 8 bits each, so a file with the wrong layouts doesn't shrink.
 - `-o` won't name even a pipe or a device that the command line gives as an input, and `compress` won't write an archive to a terminal.
 - Only the file of records that was opened is watched for changes. If another file takes its name during a run, the archive is of the first one.
-- A new `-o` file belongs to whoever ran the command, even root. The input's owner then counts as one of its group or of everyone else. It takes its input's access list, or has none, whatever its folder would hand down.
+- A new `-o` file belongs to whoever ran the command, even root. The input's owner gets only what its group or everyone else does.
+- A new `-o` file takes its input's access list, or has none, whatever its folder would hand down.
 - If `expand` is writing to standard output when it meets damage, the blocks before the damage have already been written, and they're right.

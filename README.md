@@ -110,7 +110,7 @@ Checked at run time:
 
 Only tested, on examples, generated layouts and records, and simulated disk failures:
 - A whole file comes back byte for byte. The files are long enough to fill and replace a field's recent values, and have all ten date formats. Archives that each version of the format wrote still expand.
-- ASCII numbers that end in a letter or a brace take at most 2% more than with zones 3 and 7.
+- A long file of ASCII numbers that end in a letter or a brace comes within 2% of its size with zones 3 and 7.
 - The layout that's taken is the cheapest when the record is really written in each.
 - The field that gives the layout away is found, and its codes are learned, on generated sets of 200 codes.
 - A damaged or incomplete archive is refused without a crash. So is one with right checksums and hostile sizes, layouts or coded bytes. The largest layouts that `expand` accepts unasked take under 1 GB before any records are read.

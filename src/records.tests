@@ -176,7 +176,7 @@ test "ASCII numbers shrink alike, however their signs are written" (seed: u64) {
     ((if step == 0 { rng.below(limit) } else { step * at % limit }), rng.chance(minus_odds))
   })
 
-  coded_sizes = ["0123456789pqrstuvwxy"[..], made_up.signed_digits].map(last_bytes => {
+  bits = ["0123456789pqrstuvwxy"[..], made_up.signed_digits].map(last_bytes => {
     block = numbers.flat_map(((number, is_minus)) => {
       last = last_bytes[10 * Int(is_minus) + number % 10]
       concat([number.zero_pad(size).bytes[..size - 1], [last]])
@@ -185,10 +185,12 @@ test "ASCII numbers shrink alike, however their signs are written" (seed: u64) {
     var compressor = Compressor(schema), expander = Expander(schema)
     coded = compressor.compress(block)
     expect expander.expand(coded, block.size) == block
-    coded.size
+
+    // The coder rounds a block up to 4 bytes, which is more than 2% of the smallest of these.
+    8.0 * F64(coded.size) - compressor.report(coded.size).framing_bits()
   })
 
-  expect 100 * coded_sizes[1] <= 102 * coded_sizes[0]
+  expect bits[1] <= 1.02 * bits[0]
 }
 
 test "records that fit nothing take hardly more room than they did" {

@@ -132,3 +132,19 @@ def signed_records():
 
 for version in [2, 4]:
     assert run("expand", f"{HERE}/version{version}_signs.ovld") == b"".join(signed_records())
+
+
+def size_with_signs(last_bytes):
+    """Compresses 50,000 amounts, whose last bytes are these for +0 to +9 and then -0 to -9."""
+    rng = random.Random(1)
+    records = b"".join(
+        b"P%08d%c%30s" % (rng.randrange(5000), rng.choice(last_bytes), b"") for _ in range(50_000)
+    )
+    with open("layouts", "w") as file:
+        file.write("record 40 ascii\ntype text 1\nlayout pay\namount zoned 9")
+    archive = run("compress", "-q", "layouts", given=records)
+    assert run("expand", given=archive) == records
+    return len(archive)
+
+
+assert size_with_signs(b"{ABCDEFGHI}JKLMNOPQR") <= 1.02 * size_with_signs(b"0123456789pqrstuvwxy")
