@@ -71,9 +71,16 @@ def peaks_for(batches):
         for _ in range(batches):
             file.write(batch(rng))
 
+    # A new output is written in another way than one that exists, so each is measured by itself.
+    for name in ["archive", "back"]:
+        if os.path.exists(name):
+            os.remove(name)
+
     peaks = {
+        "compress, new": peak_kb(["compress", "-q", "layouts", "records", "-o", "archive"]),
         "compress": peak_kb(["compress", "-q", "layouts", "records", "-o", "archive"]),
         "compress, piped": piped_peak_kb(["compress", "-q", "layouts"], "records", "archive"),
+        "expand, new": peak_kb(["expand", "archive", "-o", "back"]),
         "expand": peak_kb(["expand", "archive", "-o", "back"]),
         "expand, piped": piped_peak_kb(["expand"], "archive", "back"),
     }
