@@ -244,6 +244,7 @@ test "other mistakes, and their exit codes" with scenarios {
 }
 
 test "whatever fails, the output is the old file or the whole new one" with scenarios {
+  set_time_limit(120s)
   with_tool(() => {
     _ = archive_of_input()
     if each(true, false) { write_file("out", "yesterday") }
