@@ -1,31 +1,33 @@
 # Notes
 
 ## Open questions
-- A disk that ignores modes, such as FAT or some shares, can't give a new `-o` file its input's permissions. Rule 10 is kept there, so a run whose file would be more open than its input exits with 3, and `>` is the way round it. Is that what operators want?
+None.
 
 ## Rules that must always hold
-1. I get my file back byte for byte, whatever is in it: invalid digits, unusual signs, rubbish in unused space, or a last record that's cut short. Archives of earlier versions still expand.
-2. Each record takes the cheapest of the layouts that can represent it.
-3. A record that fits no layout is stored as plain bytes, and the run goes on. No other record is stored that way.
+1. I get my file back byte for byte, whatever is in it: invalid digits, unusual signs, rubbish in unused space, or a last record that's cut short. That holds whatever `--flaws` is. Archives of earlier versions still expand.
+2. A record that has no flaws in some layout takes the cheapest such layout. Any other takes the cheapest of those in which it has at most `--flaws` flaws, with the flaws in the price.
+3. A record that has more flaws than that in every layout is stored as plain bytes, and the run goes on. No other whole record is stored that way.
 4. A damaged or incomplete archive is refused. It never gives me wrong records, and never crashes the program.
 5. Memory has a limit that the layouts set, however long the file is.
-6. The report tells the truth: its bits add up to the archive's size, and each is charged to the field that spent it.
+6. The report tells the truth: its bits add up to the archive's size, each is charged to the field that spent it, and it names exactly the flaws that were stored. It never shows what a field holds.
 7. A run that fails or is refused leaves my files as they were.
 8. `compress` never finishes an archive of a regular file whose size or modification time changed between its opening and the end of its reading.
 9. A run never writes its output over or onto a file that it reads, however either is named or redirected.
-10. A new `-o` file never gives other users a permission that its input doesn't, even while it's being written.
+10. A new `-o` file never gives other users a permission that its input doesn't, even while it's being written. So on a disk that ignores modes, such as FAT, a run whose file would be more open than its input exits with 3.
+11. With `--flaws 0`, the default, an archive is byte for byte what it was before there was such an option.
 
 ## Other rules that a user would notice
 - `expand` refuses very large layouts unless it's given `--large-layouts`, since a small forged archive could otherwise exhaust memory. README.md has the limits, which keep it near 1 GB.
-- A layout can represent a record if every field holds what its kind allows. One invalid digit rules it out, even a leading space.
+- A field is flawed in a record if it holds what its kind doesn't allow. One invalid digit is enough, even a leading space. A record's flaws in a layout are its flawed fields there, shared ones included, each counted once.
 - A record has one overlaid area, which runs from the shared fields to its end. Fields after a COBOL REDEFINES have to be repeated in each layout, and two independent areas need a layout for each combination.
 - "Cheapest" means the fewest bits for this record, given what has been learned from those before it. It doesn't look ahead, and layouts don't name their type codes. So where two layouts fit, the one that wins first can keep winning, even if the record's author meant the other.
 - Fields that begin every layout alike (the same name, kind and size) count as shared, so they can be the clue to the layout.
 - The clue is one whole shared field, or the layout of the last record that had one. It can change in the middle of a file, and the report names the one in use at the end.
 - A field with more than a few thousand values may not be found as the clue.
-- `compress` writes version 4 of the format, and `expand` reads versions 1, 2 and 4. There's no 3, which one flipped bit would turn into 1 or 2.
+- `compress` writes version 4 of the format, or 7 if `--flaws` is above 0, even for a file that has none. `expand` reads versions 1, 2, 4 and 7. There's no 3, 5 or 6, which one flipped bit would turn into another version.
 - If two layouts cost the same, the likelier one is taken.
 - Bytes after the last whole record are stored as plain bytes, and the report asks whether the record size is right.
+- A flawed value that repeats an earlier one is named as any other is, so those bits are in the report's `form` column. So are the bits that say whether a new value is flawed.
 - Plain bytes take 8 bits each, so a file with the wrong layouts doesn't shrink.
 - `-o` won't name even a pipe or a device that the command line gives as an input, and `compress` won't write an archive to a terminal.
 - Only the file of records that was opened is watched for changes. If another file takes its name during a run, the archive is of the first one.
