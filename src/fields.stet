@@ -54,7 +54,12 @@ inline fn Form.symbol(self) -> Symbol {
   }
 }
 
-type Speller = text(PaddingModel, TextModel) | filler(PaddingModel, EchoModel) | number(NumberModel)
+type Speller =
+  | text(PaddingModel, TextModel)
+  | filler(PaddingModel, EchoModel)
+  | number(NumberModel)
+  // This leaves padding in. Counting it would take a wide field 175 KB more.
+  | any_bytes(EchoModel)
 
 pub type FieldModel {
   pub readonly field: Field,
@@ -74,11 +79,13 @@ pub fn FieldModel.new(
   schema: Schema,
   pool: Pool,
   slot_limit: Size,
+  is_for_flaws: Bool = false,
 ) -> FieldModel {
   charset = schema.charset
   recents = Recents(field.size, schema.field_count(), slot_limit)
   (forms, slots) = (model.add_table(64), model.add_tree(recents.capacity))
   speller: Speller = match field.kind {
+    _ if is_for_flaws => :any_bytes(EchoModel(edit model))
     :text => :text(PaddingModel(edit model, charset, field.size), TextModel(edit model, pool))
     :filler => :filler(PaddingModel(edit model, charset, field.size), EchoModel(edit model))
     :number(storage) => :number(NumberModel(edit model, storage, charset, field.size, field.date))
@@ -105,7 +112,8 @@ inline fn FieldModel.uses_recents(self) -> Bool {
   if @speller is :number(number) { @recents.pays_off(number.typical_bits()) } else { true }
 }
 
-// The field has to fit the record. Pass the result to `remember`, unless this is only a trial.
+// The field has to fit the record, unless this model is for its flaws. Pass the result to
+// `remember`, unless this is only a trial.
 pub simd fn FieldModel.write(
   self,
   edit writer: Writer,
@@ -126,6 +134,7 @@ pub simd fn FieldModel.write(
         echo.write(edit writer, bytes[..padding.write(edit writer, bytes)], above)
       }
       :number(number) => number.write(edit writer, bytes, @previous)
+      :any_bytes(echo) => echo.write(edit writer, bytes, @previous)
     }
   }
 
@@ -164,6 +173,7 @@ pub simd fn FieldModel.read(
         echo.read(edit reader, edit bytes[..used], above)
       }
       :number(number) => number.read(edit reader, edit bytes, @previous)
+      :any_bytes(echo) => echo.read(edit reader, edit bytes, @previous)
     }
   }
 
@@ -195,6 +205,7 @@ pub fn FieldModel.cost(self, writer: Writer) -> FieldCost {
       bits.add(:rubbish, echo.bits_spent(writer))
     }
     :number(number) => number.add_bits_spent(writer, edit bits)
+    :any_bytes(echo) => bits.add(:rubbish, echo.bits_spent(writer))
   }
 
   FieldCost { name: @field.name, size: @field.size, bits }

@@ -2,12 +2,12 @@
 import unicode
 
 // The kinds of model that a field's bits are spent in. `form` is for saying how a value is given,
-// and which one it repeats.
-pub type Part = form | padding | sign | date | digits | text | rubbish
+// and which one it repeats. `flawed` is for all that gives a flawed value.
+pub type Part = form | padding | sign | date | digits | text | rubbish | flawed
 
-pub type Bits { by_part: [F64; 7] }
+pub type Bits { by_part: [F64; 8] }
 
-pub fn Bits.new() -> Bits { Bits { by_part: [0.0; 7] } }
+pub fn Bits.new() -> Bits { Bits { by_part: [0.0; 8] } }
 pub fn Bits.add(edit self, part: Part, bits: F64) { @by_part[Int(part)] += bits }
 pub fn Bits.of(self, part: Part) -> F64 { @by_part[Int(part)] }
 pub fn Bits.total(self) -> F64 { @by_part.sum() }
@@ -28,6 +28,7 @@ pub data Report {
   // The field that gives the layout away, if one does.
   clue: Text?,
   choice_bits: F64,
+  allows_flaws: Bool = false,
   has_large_layouts: Bool = false,
 }
 
@@ -45,12 +46,13 @@ pub fn Report.framing_bits(self) -> F64 {
 
 pub fn Report.text(self) -> Text {
   var rows: List<List<Text>> = [["field", "bytes", "records", "bits", "each"]]
-  rows[0].append(Part.all.map(part => "{part.name}"))
+  parts = Part.all.filter(part => @allows_flaws or part is not :flawed)
+  rows[0].append(parts.map(part => "{part.name}"))
   for section in @sections {
     if section.fields.is_empty() and section.records == 0 { continue }
     rows.push(summary_row(section.name, section.records, section.bits()))
     if section.records == 0 { continue }
-    for field in section.fields { rows.push(field_row(field, section.records)) }
+    for field in section.fields { rows.push(field_row(field, section.records, parts)) }
   }
 
   rows.push(summary_row("choice of layout", @records(), @choice_bits))
@@ -89,10 +91,10 @@ fn summary_row(name: Str, records: Int, bits: F64) -> List<Text> {
   [name, "", records.with_commas(), whole(bits), average(bits, records)]
 }
 
-fn field_row(field: FieldCost, records: Int) -> List<Text> {
+fn field_row(field: FieldCost, records: Int, parts: [Part]) -> List<Text> {
   total = field.bits.total()
   start: List<Text> = ["  {field.name}", "{field.size}", "", whole(total), average(total, records)]
-  start + Part.all.map(part => average(field.bits.of(part), records))
+  start + parts.map(part => average(field.bits.of(part), records))
 }
 
 fn average(bits: F64, records: Int) -> Text {

@@ -39,3 +39,22 @@ test "a report, worked by hand" {
     The input ends with 3 bytes of a record. Is the record size right?
     """
 }
+
+test "the last column is for flawed values, if they're allowed" {
+  amount = cost("amount", 10, [(:digits, 400.0), (:flawed, 150.0)])
+  report = Report {
+    input_size: 1000,
+    archive_size: 100,
+    record_size: 10,
+    sections: [Section { name: "shared", records: 100, fields: [amount] }],
+    clue: none,
+    choice_bits: 0.0,
+    allows_flaws: true,
+  }
+
+  expect report.text().lines()[..3].join("\n") == """
+    field             bytes  records  bits  each  form  padding  sign  date  digits  text  rubbish  flawed
+    shared                       100   550  5.50
+      amount             10            550  5.50                               4.00                   1.50
+    """
+}
