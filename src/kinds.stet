@@ -66,6 +66,28 @@ pub spec fn field_holds(field: Field, charset: Charset, record: [u8]) -> Bool {
   end <= record.size and holds(field.kind, charset, record[field.start..end])
 }
 
+pub spec fn flaws_among(run: [Field], charset: Charset, record: [u8]) -> Int {
+  run.count(field => not field_holds(field, charset, record))
+}
+
+// Whether there's such a layout, and the record has at most `limit` flaws in it.
+pub spec fn is_within(schema: Schema, layout: Int, record: [u8], limit: Int) -> Bool {
+  0 <= layout < schema.layouts.size
+    and flaws_among(schema.shared_fields, schema.charset, record)
+        + flaws_among(schema.layouts[layout].fields, schema.charset, record)
+      <= limit
+}
+
+// A record may take a layout in which it has no flaws. Only if there's none may it have
+// `max_flaws`.
+pub spec fn may_take(schema: Schema, layout: Int, record: [u8], max_flaws: Int) -> Bool {
+  if any other in 0..schema.layouts.size { can_represent(schema, other, record) } {
+    can_represent(schema, layout, record)
+  } else {
+    is_within(schema, layout, record, max_flaws)
+  }
+}
+
 pub spec fn can_represent(schema: Schema, layout: Int, record: [u8]) -> Bool {
   0 <= layout < schema.layouts.size
     and (every field in schema.shared_fields { field_holds(field, schema.charset, record) })

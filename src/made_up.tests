@@ -122,8 +122,8 @@ pub fn record(edit rng: random.Rng, of: Schema, layout: Int, time: Int? = none) 
   )
 }
 
-// Returns records of all layouts. Some repeat all or part of a late one, and some have a byte
-// spoiled. Their numbers go through spells of being random, rising and falling.
+// Returns records of all layouts. Some repeat all or part of a late one, and some have a few
+// bytes spoiled. Their numbers go through spells of being random, rising and falling.
 pub fn records(edit rng: random.Rng, of: Schema, count: Int) -> List<List<u8>> {
   var made = List<List<u8>>(), time = 10 * count, pace = rng.between(-1, 1)
   for _ in 0..count {
@@ -136,7 +136,10 @@ pub fn records(edit rng: random.Rng, of: Schema, count: Int) -> List<List<u8>> {
       next[..size].copy_from(earlier[..size])
     }
 
-    if rng.below(6) == 0 { next[rng.below(next.size)] = u8(rng.below(256)) }
+    if rng.below(6) == 0 {
+      for _ in 0..[1, 1, 2, 6][rng.below(4)] { next[rng.below(next.size)] = u8(rng.below(256)) }
+    }
+
     made.push(next)
   }
 
@@ -172,10 +175,23 @@ pub fn looks_fitting(field: Field, charset: Charset, record: [u8]) -> Bool {
   }
 }
 
-pub fn fitting_layouts(of: Schema, record: [u8]) -> List<Int> {
-  List.filled_by(of.layouts.size, layout => layout).filter(layout => {
-    (of.shared_fields + of.layouts[layout].fields).all(f => looks_fitting(f, of.charset, record))
+// Half of these allow no flaws, as is usual.
+pub fn max_flaws(edit rng: random.Rng) -> Int {
+  if rng.chance(0.5) { 0 } else { [1, 1, 2, 3, 32_760][rng.below(5)] }
+}
+
+// Returns how many flaws the record has in each layout.
+pub fn flaw_counts(of: Schema, record: [u8]) -> List<Int> {
+  of.layouts.map(layout => {
+    (of.shared_fields + layout.fields).count(f => not looks_fitting(f, of.charset, record))
   })
+}
+
+// Returns the layouts that the record may take.
+pub fn fitting_layouts(of: Schema, record: [u8], max_flaws: Int = 0) -> List<Int> {
+  counts = flaw_counts(of, record)
+  allowed = if counts.has(0) { 0 } else { max_flaws }
+  List.filled_by(counts.size, layout => layout).filter(layout => counts[layout] <= allowed)
 }
 
 // Returns bytes to forge a block with. Runs of zeros and ones lead to the symbols at the two ends,

@@ -6,16 +6,16 @@ part proofs/records
 
 import ./choice { ChoiceModel }
 import ./clues { ClueFinder }
-import ./fields { FieldModel, Form }
-import ./kinds { can_represent, field_holds }
-import ./layouts { Charset, Field, Schema }
+import ./field_coder { Coding, FieldCoder }
+import ./flaws { MaxFlaws }
+import ./kinds { can_represent, is_within }
+import ./layouts { Schema }
 import ./model { Model, Reader, Table, Writer }
 import ./range_coder { Corrupt }
 import ./recents
 import ./report { Report, Section }
 
-// How much the models remember. The format fixes this, and only tests and old archives ask for
-// less.
+// What the models have room for. The archive's version fixes this, and only tests ask for less.
 pub data Room {
   // All text fields share 2^16 contexts, which take 2.6 MB.
   text_pool_bits: Int = 16,
@@ -23,6 +23,9 @@ pub data Room {
   slots: Size = recents.max_slots,
   // Whether the odds of layouts are kept in buckets, as they have been since version 2.
   has_buckets: Bool = true,
+  // The most flaws that a record may have in its layout. Fields have models for their flaws if this
+  // is above 0, which is all that an expander has to know of it.
+  max_flaws: MaxFlaws = 0,
 }
 
 // `new_clue` is followed by the clue's number, and then goes on like `laid_out`.
@@ -31,45 +34,28 @@ type Opening = laid_out | plain | new_clue
 // What a Compressor and an Expander both keep, and keep alike.
 type RecordModel {
   openings: Table,
-  shared_fields: List<FieldModel>,
+  shared_fields: List<FieldCoder>,
   choice: ChoiceModel,
-  layouts: List<List<FieldModel>>,
+  layouts: List<List<FieldCoder>>,
   // The record before this one.
   above: List<u8>,
 }
 
 fn RecordModel.new(edit model: Model, schema: Schema, room: Room) -> RecordModel {
   pool = model.add_pool(room.text_pool_bits)
+  allows_flaws = room.max_flaws > 0
   RecordModel {
     openings: model.add_table(1, Opening.all.size),
     shared_fields: schema.shared_fields.map(
-      field => FieldModel(edit model, field, schema, pool, room.slots)
+      field => FieldCoder(edit model, field, schema, pool, room.slots, allows_flaws)
     ),
     choice: ChoiceModel(edit model, schema, room.has_buckets),
     layouts: schema.layouts.map(layout => {
-      layout.fields.map(field => FieldModel(edit model, field, schema, pool, room.slots))
+      layout.fields.map(
+        field => FieldCoder(edit model, field, schema, pool, room.slots, allows_flaws)
+      )
     }),
     above: List.filled(schema.record_size, u8(0)),
-  }
-}
-
-fn all_fit(run: [Field], charset: Charset, record: [u8]) -> Bool {
-  claim result == every field in run { field_holds(field, charset, record) }
-
-  run.all(field => fields.fits(field, charset, record))
-}
-
-// Lists the layouts that can represent the record.
-fn find_fitting(schema: Schema, record: [u8], edit fitting: List<Size>) {
-  claim every index in fitting { can_represent(schema, index, record) }
-  claim every index in 0..schema.layouts.size {
-    if can_represent(schema, index, record) { fitting.has(index) }
-  }
-
-  fitting.clear()
-  if not all_fit(schema.shared_fields, schema.charset, record) { return }
-  for index, layout in schema.layouts {
-    if all_fit(layout.fields, schema.charset, record) { fitting.push(index) }
   }
 }
 
@@ -103,22 +89,22 @@ simd fn RecordModel.quote(
   Quote { layout, bits: writer.end_trial(), choice_bits }
 }
 
-inline fn try_fields(run: [FieldModel], edit trial: Writer, record: [u8], above: [u8], limit: F64) {
+inline fn try_fields(run: [FieldCoder], edit trial: Writer, record: [u8], above: [u8], limit: F64) {
   claim trial.carries_on_from(old trial)
   claim if (old trial).is_trying()
-      and bits_after(run, old trial, record, above, :spelled) is some(bits) {
+      and bits_after(run, old trial, record, above, Coding {}) is some(bits) {
     is_bits_or_past(trial.trial_bits, bits, limit)
   }
 
-  spec whole = bits_after(run, trial, record, above, :spelled)
-  var form: Form = :spelled
+  spec whole = bits_after(run, trial, record, above, Coding {})
+  var coding = Coding {}
   for at, field in run {
     invariant if whole is not none {
-      identical(whole, bits_after(run[at..], trial, record, above, form))
+      identical(whole, bits_after(run[at..], trial, record, above, coding))
     }
 
     if trial.trial_bits > limit { return }
-    form = field.write(edit trial, record, above, form)
+    coding = field.write(edit trial, record, above, coding)
   }
 }
 
@@ -166,33 +152,34 @@ inline fn RecordModel.choice_bits(self, edit writer: Writer, layout: Size, recor
   writer.end_trial()
 }
 
-simd fn write_fields(edit run: [FieldModel], edit writer: Writer, record: [u8], above: [u8]) {
+simd fn write_fields(edit run: [FieldCoder], edit writer: Writer, record: [u8], above: [u8]) {
   claim writer.carries_on_from(old writer)
 
-  var form: Form = :spelled
+  var coding = Coding {}
   for edit field in run {
-    form = field.write(edit writer, record, above, form)
-    field.remember(record, form)
+    coding = field.write(edit writer, record, above, coding)
+    field.remember(record, coding)
   }
 }
 
-simd fn read_fields(edit run: [FieldModel], edit reader: Reader, edit record: [u8], above: [u8]) {
-  var form: Form = :spelled
+simd fn read_fields(edit run: [FieldCoder], edit reader: Reader, edit record: [u8], above: [u8]) {
+  var coding = Coding {}
   for edit field in run {
-    form = field.read(edit reader, edit record, above, form)
-    field.remember(record, form)
+    coding = field.read(edit reader, edit record, above, coding)
+    field.remember(record, coding)
   }
 }
 
 pub type Compressor {
   pub readonly schema: Schema,
+  max_flaws: MaxFlaws,
   state: RecordModel,
   writer: Writer,
   finder: ClueFinder,
   input_size: Int = 0,
   // How many records have taken each layout.
   counts: List<Int>,
-  // The layouts that fit the record that's being written.
+  // The layouts that the record that's being written may take.
   fitting: List<Size> = [],
 }
   claim @writer.is_at_rest()
@@ -205,13 +192,14 @@ pub fn Compressor.new(take schema: Schema, room: Room = Room {}) -> Compressor {
     counts,
     finder: ClueFinder(schema.shared_fields),
     schema,
+    max_flaws: room.max_flaws,
     state,
     writer: Writer(model),
   }
 }
 
 // A symbol takes 15 bits at most. A record has up to 13 for its opening, clue and layout, and up to
-// 7 for each of its bytes. The coder ends with 8 bytes.
+// 8 for each of its bytes. The coder ends with 8 bytes.
 pub fn max_coded_size(block_size: Size) -> Int { 40 * block_size + 8 }
 
 pub fn Compressor.compress(edit self, block: [u8]) -> List<u8> {
@@ -228,21 +216,28 @@ pub fn Compressor.compress(edit self, block: [u8]) -> List<u8> {
   coded
 }
 
-// Returns the layout that the record took, or none if it fits none.
+// Returns the layout that the record took, or none if it has too many flaws in each.
 simd fn Compressor.write(edit self, record: [u8]) -> Size? {
-  // A record is stored as plain bytes exactly when no layout can represent it.
+  // A record is stored as plain bytes exactly when it has too many flaws in every layout.
   claim Compressor.write_plain.calls.size == Int(result is none)
-  claim if result is some(layout) { can_represent(old @schema, layout, record) }
+  claim if result is some(layout) { is_within(old @schema, layout, record, old @max_flaws) }
   claim if result is none {
-    every layout in 0..@schema.layouts.size { not can_represent(@schema, layout, record) }
+    every layout in 0..@schema.layouts.size { not is_within(@schema, layout, record, @max_flaws) }
   }
 
-  // It's written in the cheapest layout that can represent it, or the likelier of two.
+  // It has no flaws in its layout if there's any in which it has none.
+  claim every other in 0..@schema.layouts.size {
+    if can_represent(@schema, other, record) {
+      result is some(layout) and can_represent(@schema, layout, record)
+    }
+  }
+
+  // It's written in the cheapest layout that it may take, or the likelier of two.
   claim before Compressor.write_layout(compressor, written, layout) {
     written == record and compressor.should_take(layout, record)
   }
 
-  find_fitting(@schema, record, edit @fitting)
+  flaws.find_fitting(@schema, record, @max_flaws, edit @fitting)
   if @fitting.is_empty() {
     @write_plain(record)
     return none
@@ -299,10 +294,11 @@ pub fn Compressor.report(self, archive_size: Int) -> Report {
     sections,
     clue,
     choice_bits: @writer.bits_spent(@state.openings) + @state.choice.bits_spent(@writer),
+    allows_flaws: @max_flaws > 0,
   }
 }
 
-fn Compressor.section(self, name: Str, records: Int, run: [FieldModel]) -> Section {
+fn Compressor.section(self, name: Str, records: Int, run: [FieldCoder]) -> Section {
   Section { name, records, fields: run.map(field => field.cost(@writer)) }
 }
 

@@ -4,7 +4,11 @@ import ./made_up
 
 // With so little room, a few hundred records fill the models and push old things out of them.
 fn small_room(edit rng: random.Rng) -> Room {
-  Room { text_pool_bits: rng.between(1, 8), slots: rng.between(1, 20) }
+  Room {
+    text_pool_bits: rng.between(1, 8),
+    slots: rng.between(1, 20),
+    max_flaws: made_up.max_flaws(edit rng),
+  }
 }
 
 test "every record comes back, whatever the layouts" (seed: u64) {
@@ -54,13 +58,13 @@ fn true_price(compressor: Compressor, record: [u8], layout: Size) -> (F64, F64) 
   )
 }
 
-test "each record takes the cheapest layout that it fits, or the likelier of two" (seed: u64) {
+test "each record takes the cheapest layout that it may take, or the likelier of two" (seed: u64) {
   var rng = random.new(seed)
   schema = made_up.schema(edit rng)
   var compressor = Compressor(schema, small_room(edit rng))
   for record in made_up.records(edit rng, schema, 200) {
     var prices = Map<Int, (F64, F64)>()
-    for layout in made_up.fitting_layouts(schema, record) {
+    for layout in made_up.fitting_layouts(schema, record, compressor.max_flaws) {
       prices[layout] = true_price(compressor, record, layout)
     }
 
@@ -70,11 +74,29 @@ test "each record takes the cheapest layout that it fits, or the likelier of two
   }
 }
 
+test "a record takes a layout in which it has flaws only if it must, however cheap that is" {
+  schema = layouts.parse("record 4 ascii\nlayout pay\nn zoned 2\nf filler 2\nlayout note\nt text 4")
+  var compressor = Compressor(schema, Room { max_flaws: each(1, 32_760) })
+  for _ in 0..50 { _ = compressor.write("12\t!") }
+  for _ in 0..50 { expect compressor.write("NA\t!") == 0 }
+  expect true_price(compressor, "NA!!", 0) < true_price(compressor, "NA!!", 1)
+  expect compressor.write("NA!!") == 1
+}
+
+test "flaws in shared fields count toward the limit, and a field counts once" {
+  schema = layouts.parse("record 6 ascii\nbranch zoned 2\nlayout pay\nn zoned 2\nfee zoned 2")
+  (record, flaw_count) =
+    each(("011205", 0), ("??1205", 1), ("01??05", 1), ("?112??", 2), ("??????", 3))
+  max_flaws = each(0..4)
+  var compressor = Compressor(schema, Room { max_flaws })
+  expect (compressor.write(record) is none) == (flaw_count > max_flaws)
+}
+
 // Has the field learn from these forms, numbered as repeat, above and spelled, and keep its value.
-fn teach(edit writer: Writer, field: FieldModel, held: u8, forms: [Int]) {
+fn teach(edit writer: Writer, field: FieldCoder, held: u8, forms: [Int]) {
   for form in forms {
     (value, above) = [(held, u8(7)), (7, 7), (7, 8)][form]
-    _ = field.write(edit writer, [value], [above], :spelled)
+    _ = field.write(edit writer, [value], [above], Coding {})
   }
 }
 
@@ -88,7 +110,7 @@ test "if two layouts cost the same, the likelier is taken, even where a third is
   // form 0 in layout 1, so what either saves on the choice it loses on its field.
   lesson = [likelier] + List.filled(if has_third { 2 } else { 0 }, 2)
   edit state = compressor.state
-  state.layouts[0][0].remember([9], :spelled)
+  state.layouts[0][0].remember([9], Coding {})
   for layout in lesson { state.choice.write(edit compressor.writer, [0], layout) }
   teach(edit compressor.writer, state.layouts[0][0], 9, lesson)
   teach(edit compressor.writer, state.layouts[1][0], 0, lesson)

@@ -3,10 +3,10 @@
 part of records
 
 spec fn Compressor.should_take(self, layout: Size, record: [u8]) -> Bool {
-  can_represent(@schema, layout, record)
-    and (every other in @fitting { can_represent(@schema, other, record) })
+  kinds.may_take(@schema, layout, record, @max_flaws)
+    and (every other in @fitting { kinds.may_take(@schema, other, record, @max_flaws) })
     and (every other in 0..@schema.layouts.size {
-      if can_represent(@schema, other, record) { @fitting.has(other) }
+      if kinds.may_take(@schema, other, record, @max_flaws) { @fitting.has(other) }
     })
     and @state.is_cheapest(layout, @fitting, @writer, record)
 }
@@ -40,23 +40,23 @@ spec fn RecordModel.can_quote(self, among: [Size], writer: Writer, record: [u8])
 spec fn RecordModel.full_quote(self, writer: Writer, layout: Size, record: [u8]) -> Quote? {
   if layout >= @layouts.size { return none }
   trial = try with_choice(@choice, writer, record, layout)
-  bits = try bits_after(@layouts[layout], trial, record, @above, :spelled)
+  bits = try bits_after(@layouts[layout], trial, record, @above, Coding {})
   Quote { layout, bits, choice_bits: trial.trial_bits }
 }
 
 spec fn bits_after(
-  run: [FieldModel],
+  run: [FieldCoder],
   trial: Writer,
   record: [u8],
   above: [u8],
-  neighbor: Form,
+  neighbor: Coding,
 ) -> F64? {
   decreases run.size
   claim if trial.is_trying() and result is some(bits) { bits >= trial.trial_bits }
 
   field = run.first() else return trial.trial_bits
-  (next, form) = try with_field(field, trial, record, above, neighbor)
-  bits_after(run[1..], next, record, above, form)
+  (next, coding) = try with_field(field, trial, record, above, neighbor)
+  bits_after(run[1..], next, record, above, coding)
 }
 
 fn with_choice(choice: ChoiceModel, writer: Writer, record: [u8], layout: Size) -> Writer? {
@@ -67,17 +67,17 @@ fn with_choice(choice: ChoiceModel, writer: Writer, record: [u8], layout: Size) 
 }
 
 fn with_field(
-  field: FieldModel,
+  field: FieldCoder,
   trial: Writer,
   record: [u8],
   above: [u8],
-  neighbor: Form,
-) -> (Writer, Form)? {
+  neighbor: Coding,
+) -> (Writer, Coding)? {
   claim if result is some((next, _)) { next.carries_on_from(trial) }
 
   var next = copy trial
-  form = field.write(edit next, record, above, neighbor)
-  (next, form)
+  coding = field.write(edit next, record, above, neighbor)
+  (next, coding)
 }
 
 // A trial that stops early has already shown that the layout costs more than the limit.

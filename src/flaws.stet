@@ -1,0 +1,54 @@
+// Finds a record's flaws, and so the layouts that it may take. A flaw is a field that holds what
+// its kind doesn't allow.
+import ./fields
+import ./kinds { can_represent, field_holds, flaws_among, is_within, may_take }
+import ./layouts { Charset, Field, Schema, max_record_size }
+
+// A record has no more fields than bytes.
+pub type MaxFlaws = Int where 0 <= it <= max_record_size
+
+// Returns how many of the fields are flawed, or none as soon as that's past `limit`.
+inline fn count_flaws(run: [Field], charset: Charset, record: [u8], limit: Size) -> Size? {
+  claim if result is some(count) {
+    count == flaws_among(run, charset, record) and count <= limit
+  } else {
+    flaws_among(run, charset, record) > limit
+  }
+
+  var count: Size = 0
+  for at, field in run {
+    invariant count == flaws_among(run[..at], charset, record) and count <= limit
+
+    if fields.fits(field, charset, record) { continue }
+    if count == limit { return none }
+    count += 1
+  }
+
+  count
+}
+
+fn find_within(schema: Schema, record: [u8], limit: Size, edit found: List<Size>) {
+  claim every index in found { is_within(schema, index, record, limit) }
+  claim every index in 0..schema.layouts.size {
+    if is_within(schema, index, record, limit) { found.has(index) }
+  }
+
+  found.clear()
+  in_shared = count_flaws(schema.shared_fields, schema.charset, record, limit) else return
+  for index, layout in schema.layouts {
+    if count_flaws(layout.fields, schema.charset, record, limit - in_shared) is not none {
+      found.push(index)
+    }
+  }
+}
+
+// Lists the layouts that the record may take.
+pub fn find_fitting(schema: Schema, record: [u8], max_flaws: MaxFlaws, edit fitting: List<Size>) {
+  claim every index in fitting { may_take(schema, index, record, max_flaws) }
+  claim every index in 0..schema.layouts.size {
+    if may_take(schema, index, record, max_flaws) { fitting.has(index) }
+  }
+
+  find_within(schema, record, 0, edit fitting)
+  if fitting.is_empty() and max_flaws > 0 { find_within(schema, record, max_flaws, edit fitting) }
+}
