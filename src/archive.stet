@@ -9,13 +9,15 @@
 // Numbers are big-endian. The first frame's payload is the layouts' text. Each later one's is a
 // block of coded records, which depends on those before it. An empty frame ends the archive.
 import crc { crc32 }
+import ./flaws { MaxFlaws }
 import ./layouts { Schema }
 import ./records { Compressor, Expander, Room }
 import ./report { Report }
 
 // The last byte is the format's version. Any change to what a model learns needs a new one. No
-// checksum covers it, so versions differ in at least two bits, and there's no 3.
+// checksum covers it, so versions differ in at least two bits, and there's no 3, 5 or 6.
 const magic = [u8('O'), 'V', 'L', 'D', 4]
+const magic_with_flaws = [u8('O'), 'V', 'L', 'D', 7]
 const version_2_magic = [u8('O'), 'V', 'L', 'D', 2]
 const version_1_magic = [u8('O'), 'V', 'L', 'D', 1]
 
@@ -83,13 +85,14 @@ pub fn compress<E>(
   layouts_text: Str,
   read: fn(Size) -> List<u8> fails E,
   write: fn([u8]) fails E,
+  max_flaws: MaxFlaws = 0,
   block_limit: Size = max_block_size,
 ) -> Report fails E | layouts.Mistake {
-  var compressor = Compressor(layouts.parse(layouts_text))
+  var compressor = Compressor(layouts.parse(layouts_text), Room { max_flaws })
   text = layouts.squeezed(layouts_text)
   has_large_layouts = is_long(text) or is_wide(compressor.schema)
   var checksum = crc32(0, text)
-  write(magic)
+  write(if max_flaws == 0 { magic } else { magic_with_flaws })
   var written = magic.size + Frame { size: 0, checksum, payload: text.into_bytes() }.write_to(write)
 
   block_size = block_limit - block_limit % compressor.schema.record_size
@@ -134,6 +137,7 @@ pub fn expand<E>(
 fn room_for(start: [u8]) -> Room? {
   // Version 2 only lacks the overpunched signs of ASCII, which it never put in a number.
   if start == magic or start == version_2_magic { return Room {} }
+  if start == magic_with_flaws { return Room { max_flaws: layouts.max_record_size } }
   if start == version_1_magic { Room { has_buckets: false } } else { none }
 }
 

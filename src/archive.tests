@@ -11,10 +11,15 @@ fn next_bytes(input: [u8], edit at: Size, count: Size) -> List<u8> {
 }
 
 // Blocks are tiny, so that a short input has several.
-fn compressed(layouts_text: Str, input: [u8]) -> List<u8> {
+fn compressed(layouts_text: Str, input: [u8], max_flaws: MaxFlaws) -> List<u8> {
   var at: Size = 0, output = List<u8>()
-  report =
-    compress(layouts_text, n => next_bytes(input, edit at, n), bytes => output.extend(bytes), 9)
+  report = compress(
+    layouts_text,
+    n => next_bytes(input, edit at, n),
+    bytes => output.extend(bytes),
+    max_flaws,
+    9,
+  )
   expect report.input_size == input.size and report.archive_size == output.size
   output
 }
@@ -39,7 +44,7 @@ fn refusal(archive: [u8]) -> Damage? {
 }
 
 test "any bytes come back, even if they end in the middle of a record" (input: List<u8>) {
-  expect expanded(compressed(two_layouts, input)) == input
+  expect expanded(compressed(two_layouts, input, each(0, 1, 2))) == input
 }
 
 test "a whole file comes back, and its report leaves only the framing unexplained" (seed: u64) {
@@ -49,18 +54,20 @@ test "a whole file comes back, and its report leaves only the framing unexplaine
   records = made_up.records(edit rng, schema, rng.below(300))
   input = records.join([]) + rng.bytes(rng.below(schema.record_size))
   block_size = schema.record_size * rng.between(1, 100)
+  max_flaws = made_up.max_flaws(edit rng)
 
   var at: Size = 0, archive = List<u8>()
   report = compress(
     text,
     n => next_bytes(input, edit at, n),
     bytes => archive.extend(bytes),
+    max_flaws,
     block_size + rng.below(schema.record_size),
   )
   expect expanded(archive) == input
   expect report.input_size == input.size and report.archive_size == archive.size
   expect report.plain_records()
-    == records.count(record => made_up.fitting_layouts(schema, record).is_empty())
+    == records.count(record => made_up.fitting_layouts(schema, record, max_flaws).is_empty())
 
   // The report works its framing out as what's left over, so this counts it. The coder ends each
   // block with 32 to 64 bits.
@@ -71,7 +78,7 @@ test "a whole file comes back, and its report leaves only the framing unexplaine
 }
 
 test "an archive with any bit changed is refused" {
-  archive = compressed(two_layouts, sample)
+  archive = compressed(two_layouts, sample, each(0, 1))
   for bit in 0..8 * archive.size {
     var changed = copy archive
     changed[bit / 8] ^= u8(1) << (bit % 8)
@@ -80,7 +87,7 @@ test "an archive with any bit changed is refused" {
 }
 
 test "an archive that's cut short anywhere, or has more after it, is refused" {
-  archive = compressed(two_layouts, sample)
+  archive = compressed(two_layouts, sample, each(0, 1))
   for size in magic.size..archive.size { expect refusal(archive[..size]) == :cut_short }
   expect refusal([]) == :not_an_archive
   expect refusal(archive + [0]) == :trailing_bytes
@@ -88,7 +95,7 @@ test "an archive that's cut short anywhere, or has more after it, is refused" {
 }
 
 test "an archive that has lost or repeated a whole frame is refused" {
-  archive = compressed(two_layouts, sample)
+  archive = compressed(two_layouts, sample, each(0, 1))
   var at: Size = magic.size, frames = 0
   while at < archive.size {
     start = at
@@ -112,7 +119,9 @@ fn frame(size: Int, checksum: u32, payload: [u8]) -> List<u8> {
   concat([head(size, payload.size, checksum), payload])
 }
 
-fn opening(text: [u8]) -> List<u8> { concat([magic, frame(0, crc32(0, text), text)]) }
+fn opening(text: [u8], start: [u8] = magic) -> List<u8> {
+  concat([start, frame(0, crc32(0, text), text)])
+}
 
 fn ending(text: [u8], records: [u8]) -> List<u8> { frame(0, crc32(crc32(0, text), records), []) }
 
@@ -122,9 +131,9 @@ fn coded_sample() -> List<u8> {
 }
 
 // Returns an archive whose one block says that it holds `records`.
-fn forged(text: [u8], records: [u8], payload: [u8]) -> List<u8> {
+fn forged(text: [u8], records: [u8], payload: [u8], start: [u8] = magic) -> List<u8> {
   block = frame(records.size, crc32(crc32(0, text), records), payload)
-  concat([opening(text), block, ending(text, records)])
+  concat([opening(text, start), block, ending(text, records)])
 }
 
 expect expanded(forged(two_layouts, sample, coded_sample())) == sample
@@ -193,15 +202,18 @@ test "a forged block is refused without a crash, whatever the layouts" (seed: u6
   text = made_up.layouts_text(edit rng)
   schema = layouts.parse(text)
   records = made_up.records(edit rng, schema, 30).join([])
-  var compressor = Compressor(schema)
+  max_flaws = made_up.max_flaws(edit rng)
+  start = if max_flaws == 0 { magic } else { magic_with_flaws }
+  var compressor = Compressor(schema, Room { max_flaws })
   coded = compressor.compress(records)
   for _ in 0..4 {
     payload = coded[..rng.below(coded.size - 8)] + made_up.noise(edit rng, rng.between(8, 200))
-    expect refusal(forged(text, rng.bytes(records.size), payload)) == :corrupt
+    expect refusal(forged(text, rng.bytes(records.size), payload, start)) == :corrupt
   }
 
   // The block is sound, but it was coded for other layouts.
-  expect refusal(forged(made_up.layouts_text(edit rng), rng.bytes(records.size), coded)) == :corrupt
+  other_text = made_up.layouts_text(edit rng)
+  expect refusal(forged(other_text, rng.bytes(records.size), coded, start)) == :corrupt
 }
 
 type Unplugged {}
@@ -218,7 +230,7 @@ test "records stream through: each block is written before the next is read" {
     two_layouts,
     n => endless_blanks(edit given, n),
     bytes => archive.extend(bytes),
-    9,
+    block_limit: 9,
   ) fails Unplugged {}
   expect expand_into(archive, edit output) fails :cut_short
   expect output == List.filled(40, u8(0x40))

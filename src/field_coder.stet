@@ -11,8 +11,10 @@ pub data Coding { form: Form = :spelled, is_flawed: Bool = false }
 // Each value starts with a mark, which is 1 if it's flawed.
 type FlawModel { charset: Charset, marks: Table, values: FieldModel }
 
-// This is a quarter of what a field keeps of its sound values, so flaws add little to its memory.
+// The recent flawed values of a field, and of all fields together, take about this much at most.
+// With no limit on the total, the largest layouts that `expand` accepts would take 300 MB more.
 const max_flawed_bytes = 1 << 15
+const max_total_flawed_bytes = 1 << 23
 
 pub type FieldCoder { sound: FieldModel, flaws: FlawModel? = none, was_flawed: Bool = false }
 
@@ -27,7 +29,8 @@ pub fn FieldCoder.new(
   sound = FieldModel(edit model, field, schema, pool, slot_limit)
   if not allows_flaws or field.kind is :filler | :number(:binary) { return FieldCoder { sound } }
 
-  flawed_slots = min(slot_limit, max_flawed_bytes / field.size)
+  flawed_bytes = min(max_flawed_bytes, max_total_flawed_bytes / schema.field_count())
+  flawed_slots = min(slot_limit, flawed_bytes / field.size)
   flaws = FlawModel {
     charset: schema.charset,
     // These start by expecting no flaws, so a sound field pays almost nothing for them.

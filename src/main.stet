@@ -8,6 +8,7 @@ import io
 import system { OpenFile }
 import unix { Metadata }
 import ./archive { Damage }
+import ./flaws { MaxFlaws }
 import ./layouts { Mistake }
 
 // Compresses files of fixed-length records that have several overlapping layouts.
@@ -18,10 +19,11 @@ type Command =
   | expand(Expand)      // get the records back from an archive
 
 data Compress {
-  layouts: cli.File,  // the file that describes the possible layouts
-  input: cli.File?,   // the records, or else standard input
-  output: cli.File?,  // write the archive here, and not to standard output
-  quiet: Bool,        // don't print the report of bits spent
+  layouts: cli.File,    // the file that describes the possible layouts
+  input: cli.File?,     // the records, or else standard input
+  output: cli.File?,    // write the archive here, and not to standard output
+  flaws: MaxFlaws = 0,  // let a record take a layout in which up to N of its fields are flawed
+  quiet: Bool,          // don't print the report of bits spent
 }
 
 data Expand {
@@ -33,7 +35,11 @@ data Expand {
 Options is cli.Cli { command as "COMMAND" }
 
 Compress is cli.Cli {
-  layouts as "LAYOUTS", input as "RECORDS", output as "-o --output FILE", quiet as "-q --quiet"
+  layouts as "LAYOUTS",
+  input as "RECORDS",
+  output as "-o --output FILE",
+  flaws as "--flaws N",
+  quiet as "-q --quiet"
 }
 
 Expand is cli.Cli { input as "ARCHIVE", output as "-o --output FILE" }
@@ -56,8 +62,9 @@ fn compress(options: Compress) {
   var reader = input.reader()
   var report = ""
   write_output(options.output?.path(), input, write => {
-    report =
-      archive.compress(layouts_text, count => input.next_records(edit reader, count), write).text()
+    report = archive
+      .compress(layouts_text, count => input.next_records(edit reader, count), write, options.flaws)
+      .text()
   })
 
   if not options.quiet { io.print_error(report) }

@@ -98,6 +98,46 @@ test "ASCII numbers may end in a letter or a brace for their sign" with scenario
   })
 }
 
+const pay_layouts =
+  "record 10 ascii\ntype text 1\nbranch zoned 2\nlayout pay\namount zoned 5\nfee zoned 2\n"
+
+const pay_records = "P010012005P01  12005P?10012005P0100X20NAP01     05P0100?2005P?100X20NAP01"
+
+// Checks that the records come back, and returns their report's lines.
+fn report_on(described: Str, records: Str, options: Str) -> List<Text> {
+  write_file("layouts", described)
+  write_file("in", records)
+  result =
+    run_command("compress {options} {each("layouts in", "layouts")} -o archive", input: records)
+
+  expect result.exit_code == 0 and result.stdout == ""
+  expect run_command("expand archive") == CommandResult { stdout: records }
+  result.stderr.lines().map(line => line.words().list().join(" "))
+}
+
+test "--flaws lets flawed records take a layout, and they come back" with scenarios {
+  (options, laid_out) =
+    each(("", 2), ("--flaws 0", 2), ("--flaws 1", 5), ("--flaws 2", 6), ("--flaws 32760", 7))
+
+  with_tool(() => {
+    rows = report_on(pay_layouts, pay_records, options)
+    expect rows.any(row => row.starts_with("layout pay {laid_out} "))
+    expect rows[0].ends_with(if laid_out == 2 { " rubbish" } else { " rubbish flawed" })
+  })
+}
+
+test "--flaws takes only a whole number from 0 to 32760" with scenarios {
+  with_tool(() => {
+    for number in [
+      "32761", "-1", "1.5", "1e1", "0x1", "1_0", "1,000", "one", "", "18446744073709551617",
+    ] {
+      result = run_command("compress layouts in -o out --flaws={number}")
+      expect result.exit_code == 2 and result.stdout == "" and result.stderr.contains("--flaws")
+      expect read_file_bytes("out") is none
+    }
+  })
+}
+
 test "a damaged archive leaves the output as it was" with scenarios {
   with_tool(() => {
     archive = archive_of_input()
