@@ -208,5 +208,5 @@ pub fn FieldModel.cost(self, writer: Writer) -> FieldCost {
     :any_bytes(echo) => bits.add(:rubbish, echo.bits_spent(writer))
   }
 
-  FieldCost { name: @field.name, size: @field.size, bits }
+  FieldCost { name: @field.name, start: @field.start, size: @field.size, bits }
 }

@@ -126,6 +126,43 @@ test "--flaws lets flawed records take a layout, and they come back" with scenar
   })
 }
 
+test "the report says which fields were flawed, and where" with scenarios {
+  (described, records, options, lines) = each(
+    (
+      pay_layouts,
+      pay_records,
+      "--flaws 1",
+      """
+        Flawed field amount of layout pay (bytes 4-8): 2 records, first in record 2.
+        Flawed shared field branch (bytes 2-3): 1 record, first in record 3.
+        """,
+    ),
+    (
+      "record 8 ascii\nlayout pay\nbranch zoned 2\namount zoned 6\n"
+        + "layout note\nbranch zoned 2\nwords text 6\n",
+      "01000120?100\t12001  0120?1HELLO 0100012J?1HELLO ",
+      "--flaws 1",
+      "Flawed shared field branch (bytes 1-2): 2 records, first in record 4.",
+    ),
+    (
+      "record 27 ascii\nlayout wide\nbalance zoned 19\nposted zoned 8 YYYYMMDD\n",
+      "123456789012345678R202701081*3456789012345678R2027-1-8"
+        + "123456789012345678S20270109123456789012345679R20270109",
+      "--flaws 2",
+      """
+        Flawed field balance of layout wide (bytes 1-19): 2 records, first in record 2.
+        Flawed field posted of layout wide (bytes 20-27): 1 record, first in record 2.
+        """,
+    ),
+  )
+
+  with_tool(() => {
+    rows = report_on(described, records, options)
+    expect rows.filter(row => row.starts_with("Flawed ")).join("\n") == lines
+    expect report_on(described, records, "{options} -q").is_empty()
+  })
+}
+
 test "--flaws takes only a whole number from 0 to 32760" with scenarios {
   with_tool(() => {
     for number in [

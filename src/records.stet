@@ -152,13 +152,20 @@ inline fn RecordModel.choice_bits(self, edit writer: Writer, layout: Size, recor
   writer.end_trial()
 }
 
-simd fn write_fields(edit run: [FieldCoder], edit writer: Writer, record: [u8], above: [u8]) {
+simd fn write_fields(
+  edit run: [FieldCoder],
+  edit writer: Writer,
+  record: [u8],
+  above: [u8],
+  record_number: Int,
+) {
   claim writer.carries_on_from(old writer)
 
   var coding = Coding {}
   for edit field in run {
     coding = field.write(edit writer, record, above, coding)
     field.remember(record, coding)
+    if coding.is_flawed { field.flawed = field.flawed.and_one_more(record_number) }
   }
 }
 
@@ -177,6 +184,8 @@ pub type Compressor {
   writer: Writer,
   finder: ClueFinder,
   input_size: Int = 0,
+  // The number of the record that's being written, counting from 1.
+  record_number: Int = 0,
   // How many records have taken each layout.
   counts: List<Int>,
   // The layouts that the record that's being written may take.
@@ -237,6 +246,7 @@ simd fn Compressor.write(edit self, record: [u8]) -> Size? {
     written == record and compressor.should_take(layout, record)
   }
 
+  @record_number += 1
   flaws.find_fitting(@schema, record, @max_flaws, edit @fitting)
   if @fitting.is_empty() {
     @write_plain(record)
@@ -264,12 +274,12 @@ simd fn Compressor.write_shared(edit self, record: [u8]) {
     @state.choice.write_clue(edit @writer, @finder.best)
   }
 
-  write_fields(edit @state.shared_fields, edit @writer, record, @state.above)
+  write_fields(edit @state.shared_fields, edit @writer, record, @state.above, @record_number)
 }
 
 simd fn Compressor.write_layout(edit self, record: [u8], layout: Size) {
   @state.choice.write(edit @writer, record, layout)
-  write_fields(edit @state.layouts[layout], edit @writer, record, @state.above)
+  write_fields(edit @state.layouts[layout], edit @writer, record, @state.above, @record_number)
   @state.above.copy_from(record)
   @counts[layout] += 1
   @finder.learn(@schema.shared_fields, record, @state.choice.last_layout, layout)

@@ -258,6 +258,31 @@ test "the report accounts for all of a block but the coder's last 32 to 64 bits"
   expect 31.9 < compressor.report(coded.size).framing_bits() < 64.1
 }
 
+test "the report has each flaw of each record in the layout that it took, and no others" (
+  seed: u64,
+) {
+  var rng = random.new(seed)
+  schema = made_up.schema(edit rng)
+  var compressor = Compressor(schema, small_room(edit rng))
+  records = made_up.records(edit rng, schema, 200)
+  taken = records.map(record => compressor.write(record))
+  for index, section in compressor.report(0).sections {
+    run = if index == 0 { schema.shared_fields[..] } else { schema.layouts[index - 1].fields[..] }
+    for at, field in run {
+      numbers = List.filled_by(records.size, k => k + 1).filter(number => {
+        taken[number - 1] is some(layout)
+          and (index == 0 or layout == index - 1)
+          and not made_up.looks_fitting(field, schema.charset, records[number - 1])
+      })
+
+      cost = section.fields[at]
+      expect cost.start == field.start and cost.size == field.size
+      expect cost.flawed.records == numbers.size and cost.flawed.first == (numbers.first() else 0)
+      expect (cost.bits.of(:flawed) == 0.0) == numbers.is_empty()
+    }
+  }
+}
+
 // A part of a record that's made at random, and the bits that it holds.
 table Noise | field: Size | part: report.Part | bits: F64 {
   sign      | 0           | :sign             | 2.0

@@ -12,7 +12,18 @@ pub fn Bits.add(edit self, part: Part, bits: F64) { @by_part[Int(part)] += bits 
 pub fn Bits.of(self, part: Part) -> F64 { @by_part[Int(part)] }
 pub fn Bits.total(self) -> F64 { @by_part.sum() }
 
-pub data FieldCost { name: Text, size: Size, bits: Bits }
+// How many records something happened in, and the number of the first, counting from 1.
+pub data Tally { records: Int = 0, first: Int = 0 }
+
+pub fn Tally.and_one_more(self, record_number: Int) -> Tally {
+  Tally { records: @records + 1, first: if @records == 0 { record_number } else { @first } }
+}
+
+fn Tally.text(self) -> Text {
+  "{counted(@records, "record")}, first in record {@first.with_commas()}"
+}
+
+pub data FieldCost { name: Text, start: Size, size: Size, bits: Bits, flawed: Tally = Tally {} }
 
 // The shared fields, or a layout's.
 pub data Section { name: Text, records: Int, fields: List<FieldCost> }
@@ -64,7 +75,7 @@ pub fn Report.text(self) -> Text {
     if at == 0 { unicode.Align.left } else { :right }
   })
 
-  "{unicode.format_table(rows, alignments)}\n{@closing_lines().join("\n")}"
+  "{unicode.format_table(rows, alignments)}\n{(@closing_lines() + @flaw_lines()).join("\n")}"
 }
 
 fn Report.closing_lines(self) -> List<Text> {
@@ -87,6 +98,26 @@ fn Report.closing_lines(self) -> List<Text> {
   lines
 }
 
+// The field with the most records comes first, and ties stay in the table's order.
+fn Report.flaw_lines(self) -> List<Text> {
+  var lines = List<(Int, Text)>()
+  for index, section in @sections {
+    for field in section.fields {
+      if field.flawed.records == 0 { continue }
+      name = if index == 0 {
+        "shared field {field.name}"
+      } else {
+        "field {field.name} of {section.name}"
+      }
+
+      place = "bytes {field.start + 1}-{field.start + field.size}"
+      lines.push((field.flawed.records, "Flawed {name} ({place}): {field.flawed.text()}."))
+    }
+  }
+
+  lines.sorted_by(line => -line.0).map(line => line.1)
+}
+
 fn summary_row(name: Str, records: Int, bits: F64) -> List<Text> {
   [name, "", records.with_commas(), whole(bits), average(bits, records)]
 }
@@ -103,6 +134,8 @@ fn average(bits: F64, records: Int) -> Text {
 
 fn whole(bits: F64) -> Text { bits.to_fixed(0).with_commas() }
 
-fn bytes(count: Int) -> Text {
-  if count == 1 { "1 byte" } else { "{count.with_commas()} bytes" }
+fn bytes(count: Int) -> Text { counted(count, "byte") }
+
+fn counted(count: Int, noun: Str) -> Text {
+  if count == 1 { "1 {noun}" } else { "{count.with_commas()} {noun}s" }
 }

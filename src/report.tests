@@ -1,7 +1,7 @@
 fn cost(name: Str, size: Size, parts: [(Part, F64)]) -> FieldCost {
   var bits = Bits()
   for (part, spent) in parts { bits.add(part, spent) }
-  FieldCost { name, size, bits }
+  FieldCost { name, start: 0, size, bits }
 }
 
 test "a report, worked by hand" {
@@ -56,5 +56,35 @@ test "the last column is for flawed values, if they're allowed" {
     field             bytes  records  bits  each  form  padding  sign  date  digits  text  rubbish  flawed
     shared                       100   550  5.50
       amount             10            550  5.50                               4.00                   1.50
+    """
+}
+
+fn flawed(name: Str, start: Size, size: Size, records: Int, first: Int) -> FieldCost {
+  FieldCost { name, start, size, bits: Bits(), flawed: Tally { records, first } }
+}
+
+test "flawed fields come after the closing lines, the commonest first, and ties in order" {
+  shared_fields = [flawed("type", 0, 1, 1, 9), flawed("branch", 1, 2, 0, 0)]
+  pay = [flawed("fee", 3, 1200, 1, 3), flawed("amount", 1203, 5, 1250, 1002)]
+  report = Report {
+    input_size: 5000 * 2000 + 1,
+    archive_size: 100,
+    record_size: 2000,
+    sections: [
+      Section { name: "shared", records: 5000, fields: shared_fields[..] },
+      Section { name: "layout pay", records: 4000, fields: pay[..] },
+      Section { name: "layout note", records: 1000, fields: [flawed("body", 3, 9, 1, 1)] },
+    ],
+    clue: "type",
+    choice_bits: 0.0,
+    allows_flaws: true,
+  }
+
+  expect report.text().lines().last_items(5).join("\n") == """
+    The input ends with 1 byte of a record. Is the record size right?
+    Flawed field amount of layout pay (bytes 1204-1208): 1,250 records, first in record 1,002.
+    Flawed shared field type (bytes 1-1): 1 record, first in record 9.
+    Flawed field fee of layout pay (bytes 4-1203): 1 record, first in record 3.
+    Flawed field body of layout note (bytes 4-12): 1 record, first in record 1.
     """
 }
