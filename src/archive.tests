@@ -66,8 +66,13 @@ test "a whole file comes back, and its report leaves only the framing unexplaine
   )
   expect expanded(archive) == input
   expect report.input_size == input.size and report.archive_size == archive.size
-  expect report.plain_records()
-    == records.count(record => made_up.fitting_layouts(schema, record, max_flaws).is_empty())
+  fewest_flaws =
+    records.map(record => made_up.flaw_counts(schema, record).min() else panic("no layout"))
+  expect report.plain_records() == fewest_flaws.count(count => count > max_flaws)
+  expect report.plain.records == report.plain_records()
+  if fewest_flaws.find_where(count => count > max_flaws) is some(index) {
+    expect report.plain.first == index + 1 and report.flaws_needed == fewest_flaws.max()
+  }
 
   // The report works its framing out as what's left over, so this counts it. The coder ends each
   // block with 32 to 64 bits.

@@ -1,7 +1,7 @@
 // Finds a record's flaws, and so the layouts that it may take. A flaw is a field that holds what
 // its kind doesn't allow.
 import ./fields
-import ./kinds { can_represent, field_holds, flaws_among, is_within, may_take }
+import ./kinds { can_represent, flaws_among, has_layout_within, is_within, may_take }
 import ./layouts { Charset, Field, Schema, max_record_size }
 
 // A record has no more fields than bytes.
@@ -51,4 +51,29 @@ pub fn find_fitting(schema: Schema, record: [u8], max_flaws: MaxFlaws, edit fitt
 
   find_within(schema, record, 0, edit fitting)
   if fitting.is_empty() and max_flaws > 0 { find_within(schema, record, max_flaws, edit fitting) }
+}
+
+// Returns the lowest limit, from `at_least` up, that lets the record take some layout.
+pub fn limit_needed(schema: Schema, record: [u8], at_least: Size) -> Size {
+  claim result >= at_least and has_layout_within(schema, record, result)
+  claim result == at_least or not has_layout_within(schema, record, result - 1)
+
+  in_shared = count_all_flaws(schema.shared_fields, schema.charset, record)
+
+  // The limit seldom rises, and that can be seen without counting every flaw in every layout.
+  if in_shared <= at_least {
+    for layout in schema.layouts {
+      count = count_flaws(layout.fields, schema.charset, record, at_least - in_shared)
+      if count is not none { return at_least }
+    }
+  }
+
+  counts = schema.layouts.map(layout => count_all_flaws(layout.fields, schema.charset, record))
+  in_shared + (counts.min() else panic("there's always a layout"))
+}
+
+inline fn count_all_flaws(run: [Field], charset: Charset, record: [u8]) -> Size {
+  claim result == flaws_among(run, charset, record)
+
+  run.count(field => not fields.fits(field, charset, record))
 }

@@ -78,6 +78,10 @@ pub spec fn is_within(schema: Schema, layout: Int, record: [u8], limit: Int) -> 
       <= limit
 }
 
+pub spec fn has_layout_within(schema: Schema, record: [u8], limit: Int) -> Bool {
+  any layout in 0..schema.layouts.size { is_within(schema, layout, record, limit) }
+}
+
 // A record may take a layout in which it has no flaws. Only if there's none may it have
 // `max_flaws`.
 pub spec fn may_take(schema: Schema, layout: Int, record: [u8], max_flaws: Int) -> Bool {

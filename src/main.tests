@@ -163,6 +163,20 @@ test "the report says which fields were flawed, and where" with scenarios {
   })
 }
 
+test "the report ends with the plain records, and the --flaws that would leave none"
+    with scenarios {
+  (options, last_line) = each(
+    ("", "Plain: 5 records, first in record 2. With --flaws 3 there would be none."),
+    ("--flaws 1", "Plain: 2 records, first in record 4. With --flaws 3 there would be none."),
+    ("--flaws 2", "Plain: 1 record, first in record 7. With --flaws 3 there would be none."),
+    ("--flaws 3", "Flawed field fee of layout pay (bytes 9-10): 2 records, first in record 4."),
+  )
+
+  with_tool(() => {
+    expect report_on(pay_layouts, pay_records, options).last() == last_line
+  })
+}
+
 test "--flaws takes only a whole number from 0 to 32760" with scenarios {
   with_tool(() => {
     for number in [

@@ -13,7 +13,7 @@ import ./layouts { Schema }
 import ./model { Model, Reader, Table, Writer }
 import ./range_coder { Corrupt }
 import ./recents
-import ./report { Report, Section }
+import ./report { Report, Section, Tally }
 
 // What the models have room for. The archive's version fixes this, and only tests ask for less.
 pub data Room {
@@ -188,6 +188,9 @@ pub type Compressor {
   record_number: Int = 0,
   // How many records have taken each layout.
   counts: List<Int>,
+  // The records that have taken none, and the lowest `max_flaws` that would have let them all.
+  plain: Tally = Tally {},
+  flaws_needed: Size = 0,
   // The layouts that the record that's being written may take.
   fitting: List<Size> = [],
 }
@@ -264,6 +267,8 @@ fn Compressor.write_plain(edit self, record: [u8]) {
   @writer.put(@state.openings, 0, Int(Opening.plain))
   @writer.put_plain(record)
   @state.above.copy_from(record)
+  @plain = @plain.and_one_more(@record_number)
+  @flaws_needed = flaws.limit_needed(@schema, record, @flaws_needed)
 }
 
 simd fn Compressor.write_shared(edit self, record: [u8]) {
@@ -304,6 +309,8 @@ pub fn Compressor.report(self, archive_size: Int) -> Report {
     sections,
     clue,
     choice_bits: @writer.bits_spent(@state.openings) + @state.choice.bits_spent(@writer),
+    plain: @plain,
+    flaws_needed: @flaws_needed,
     allows_flaws: @max_flaws > 0,
   }
 }

@@ -39,6 +39,9 @@ pub data Report {
   // The field that gives the layout away, if one does.
   clue: Text?,
   choice_bits: F64,
+  // The whole records that were stored as plain bytes, and the lowest --flaws that leaves none.
+  plain: Tally = Tally {},
+  flaws_needed: Size = 0,
   allows_flaws: Bool = false,
   has_large_layouts: Bool = false,
 }
@@ -75,7 +78,7 @@ pub fn Report.text(self) -> Text {
     if at == 0 { unicode.Align.left } else { :right }
   })
 
-  "{unicode.format_table(rows, alignments)}\n{(@closing_lines() + @flaw_lines()).join("\n")}"
+  "{unicode.format_table(rows, alignments)}\n{@closing_lines().join("\n")}"
 }
 
 fn Report.closing_lines(self) -> List<Text> {
@@ -93,6 +96,11 @@ fn Report.closing_lines(self) -> List<Text> {
 
   if @has_large_layouts {
     lines.push("The layouts are large, so expand will need --large-layouts.")
+  }
+
+  lines.append(@flaw_lines())
+  if @plain.records > 0 {
+    lines.push("Plain: {@plain.text()}. With --flaws {@flaws_needed} there would be none.")
   }
 
   lines

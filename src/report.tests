@@ -20,6 +20,8 @@ test "a report, worked by hand" {
     ],
     clue: "type",
     choice_bits: 25.0,
+    plain: Tally { records: 2, first: 7 },
+    flaws_needed: 1,
   }
 
   expect report.text() == """
@@ -37,6 +39,7 @@ test "a report, worked by hand" {
     1,003 bytes became 150 bytes.
     The best clue to a record's layout is its field type.
     The input ends with 3 bytes of a record. Is the record size right?
+    Plain: 2 records, first in record 7. With --flaws 1 there would be none.
     """
 }
 
@@ -67,7 +70,7 @@ test "flawed fields come after the closing lines, the commonest first, and ties 
   shared_fields = [flawed("type", 0, 1, 1, 9), flawed("branch", 1, 2, 0, 0)]
   pay = [flawed("fee", 3, 1200, 1, 3), flawed("amount", 1203, 5, 1250, 1002)]
   report = Report {
-    input_size: 5000 * 2000 + 1,
+    input_size: 5001 * 2000 + 1,
     archive_size: 100,
     record_size: 2000,
     sections: [
@@ -77,14 +80,17 @@ test "flawed fields come after the closing lines, the commonest first, and ties 
     ],
     clue: "type",
     choice_bits: 0.0,
+    plain: Tally { records: 1, first: 4321 },
+    flaws_needed: 1100,
     allows_flaws: true,
   }
 
-  expect report.text().lines().last_items(5).join("\n") == """
+  expect report.text().lines().last_items(6).join("\n") == """
     The input ends with 1 byte of a record. Is the record size right?
     Flawed field amount of layout pay (bytes 1204-1208): 1,250 records, first in record 1,002.
     Flawed shared field type (bytes 1-1): 1 record, first in record 9.
     Flawed field fee of layout pay (bytes 4-1203): 1 record, first in record 3.
     Flawed field body of layout note (bytes 4-12): 1 record, first in record 1.
+    Plain: 1 record, first in record 4,321. With --flaws 1100 there would be none.
     """
 }
