@@ -1,6 +1,7 @@
 // Codes a field that may be flawed. Its flawed values have a model of their own, so one that recurs
 // is only referred to, and the model of its sound values never sees them.
 import ./fields { FieldModel, Form }
+import ./kinds { field_holds }
 import ./layouts { Charset, Field, Schema }
 import ./model { Model, Pool, Reader, Table, Writer }
 import ./report { FieldCost, Tally }
@@ -52,6 +53,10 @@ inline fn FieldCoder.mark_context(self, neighbor: Coding) -> Int {
   2 * Int(@was_flawed) + Int(neighbor.is_flawed)
 }
 
+pub spec fn FieldCoder.finds_flaw_in(self, record: [u8]) -> Bool {
+  @flaws is some(flaws) and not field_holds(@sound.field, flaws.charset, record)
+}
+
 // The field has to fit the record, unless flaws are allowed. Pass the result to `remember`, unless
 // this is only a trial.
 pub inline fn FieldCoder.write(
@@ -62,6 +67,7 @@ pub inline fn FieldCoder.write(
   neighbor: Coding,
 ) -> Coding {
   claim writer.carries_on_from(old writer)
+  claim result.is_flawed == @finds_flaw_in(record)
 
   if @flaws is some(flaws) {
     is_flawed = not fields.fits(@sound.field, flaws.charset, record)

@@ -161,6 +161,11 @@ simd fn write_fields(
 ) {
   claim writer.carries_on_from(old writer)
 
+  // The record is counted for just those fields that are flawed in it.
+  claim every at, before in old run {
+    run[at].flawed.records == before.flawed.records + Int(before.finds_flaw_in(record))
+  }
+
   var coding = Coding {}
   for edit field in run {
     coding = field.write(edit writer, record, above, coding)
