@@ -7,7 +7,7 @@ import subprocess
 import zlib
 
 PROGRAM = os.environ["PROGRAM"]
-MAGIC = b"OVLD\x04"
+MAGIC, MAGIC_WITH_FLAWS = b"OVLD\x04", b"OVLD\x07"
 
 
 def head(size, payload_size, checksum):
@@ -22,6 +22,11 @@ def opening(lines):
 
 def empty_archive(lines):
     return opening(lines) + head(0, 0, zlib.crc32("\n".join(lines).encode()))
+
+
+def empty_archives(lines):
+    """Returns one that allows no flaws, and one whose fields have models for them too."""
+    return [magic + empty_archive(lines)[len(MAGIC):] for magic in [MAGIC, MAGIC_WITH_FLAWS]]
 
 
 def layouts(size, count, fields=()):
@@ -45,8 +50,10 @@ def check_refused(archive, message):
 
 
 # These would take from 2 GB up.
-check_refused(empty_archive(layouts(32760, 9999)), b"--large-layouts")
-check_refused(empty_archive(layouts(32760, 15, ["packed 8 YYDDD"] * 3400)), b"--large-layouts")
+for lines in [layouts(32760, 9999), layouts(32760, 15, ["packed 8 YYDDD"] * 3400)]:
+    for archive in empty_archives(lines):
+        check_refused(archive, b"--large-layouts")
+
 check_refused(MAGIC + head(0, 2**32 - 1, 0), b"--large-layouts")
 check_refused(opening(layouts(1, 1)) + head(1, 2**32 - 1, 0), b"damaged")
 assert peak_mb() < 100, peak_mb()
@@ -60,9 +67,10 @@ for lines in [
     layouts(20000, 200, ["text 4096"] * 4 + ["packed 8 YYDDD"] * 44),
     ["record 32760"] + ["f packed 3 YYDDD"] * 9998 + ["layout a"],
 ]:
-    result = run("expand", given=empty_archive(lines))
-    assert (result.returncode, result.stdout) == (0, b""), result
-    assert peak_mb() < 1000, peak_mb()
+    for archive in empty_archives(lines):
+        result = run("expand", given=archive)
+        assert (result.returncode, result.stdout) == (0, b""), result
+        assert peak_mb() < 1000, peak_mb()
 
 # Larger layouts still work for someone who asks, and `compress` says so.
 for lines in [layouts(32760, 123), layouts(2, 10000), ["record 1", "layout " + "a" * 1000000]]:

@@ -53,10 +53,10 @@ def run(*arguments, given=None):
     return subprocess.run([PROGRAM, *arguments], input=given, stdout=subprocess.PIPE, check=True).stdout
 
 
-def compress(layouts, records):
+def compress(layouts, records, flaws=0):
     with open("layouts", "w") as file:
         file.write(describe(layouts))
-    return run("compress", "-q", "layouts", given=records)
+    return run("compress", "-q", "--flaws", str(flaws), "layouts", given=records)
 
 
 def random_layouts(rng):
@@ -89,6 +89,12 @@ for seed in range(6):
     layouts = random_layouts(rng)
     records = random_records(rng, layouts, 8 * MAX_SLOTS)
     assert run("expand", given=compress(layouts, records)) == records, f"seed {seed}"
+
+    # This many spoiled bytes fill and replace the fields' recent flawed values too.
+    spoiled = bytearray(records)
+    for _ in range(len(spoiled) // 100):
+        spoiled[rng.randrange(len(spoiled))] = rng.choice(b"\x01\x0F\xAB")
+    assert run("expand", given=compress(layouts, spoiled, [1, 3, 32760][seed % 3])) == spoiled, f"seed {seed}"
 
 # Both sides would agree on a changed rule for replacing values, but old archives wouldn't expand.
 # Version 1 wrote this one from `replacing_records`, by `compress(REPLACING, …)`.
@@ -132,6 +138,29 @@ def signed_records():
 
 for version in [2, 4]:
     assert run("expand", f"{HERE}/version{version}_signs.ovld") == b"".join(signed_records())
+
+# Without --flaws, that's still the very archive that's written.
+with open("layouts", "w") as file:
+    file.write("record 7 ascii\nk text 1\nlayout a\nn zoned 5\nlayout b\nt text 6")
+with open(f"{HERE}/version4_signs.ovld", "rb") as file:
+    assert run("compress", "-q", "layouts", given=b"".join(signed_records())) == file.read()
+
+
+# These have more flawed values than there's room for, and go back to old ones. Version 7 wrote
+# each archive by `compress(FLAWED + [[("packed", 1, "")] * spare], …, 2)`. With 400 spare fields,
+# it's the limit for all fields together that sets the room.
+FLAWED = [[("text", 1000, ""), ("zoned", 7, "")]]
+
+
+def flawed_records():
+    for serial in range(600):
+        key = zlib.crc32(b"%d" % serial)
+        words = f"{serial // 4 - key % 40}{chr(9) * (key % 5)}".ljust(1000)
+        yield (words + (f"{serial:07}" if key % 3 else f"{key % 9:7}")).encode("cp037")
+
+
+for spare in [1, 400]:
+    assert run("expand", f"{HERE}/version7_flaws_{spare}.ovld") == b"".join(flawed_records())
 
 
 def size_with_signs(last_bytes):

@@ -12,6 +12,7 @@ import time
 PROGRAM = os.environ["PROGRAM"]
 
 # Every kind of field, a clue, a layout that's priced against another, and records that fit neither.
+# With --flaws, those keep bringing new flawed values.
 LAYOUTS = """
 record 24
 key binary 4
@@ -84,6 +85,11 @@ def peaks_for(batches):
         "expand": peak_kb(["expand", "archive", "-o", "back"]),
         "expand, piped": piped_peak_kb(["expand"], "archive", "back"),
     }
+    assert filecmp.cmp("records", "back", shallow=False)
+
+    flawed = ["compress", "-q", "--flaws", "1", "layouts", "records", "-o", "archive"]
+    peaks["compress, flaws"] = peak_kb(flawed)
+    peaks["expand, flaws"] = peak_kb(["expand", "archive", "-o", "back"])
     assert filecmp.cmp("records", "back", shallow=False)
     return peaks
 

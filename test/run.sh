@@ -26,3 +26,14 @@ test "$("$PROGRAM" expand "$(dirname "$0")/version1.ovld" | cksum)" = "311882716
 # The longest record, in layouts that are each one field.
 printf 'record 32760\nlayout a\nx filler 32760\nlayout b\nx binary 32760\nlayout c\nx text 32760\n' > wide
 "$PROGRAM" compress -q wide in | "$PROGRAM" expand | cmp - in
+
+# The widest flawed fields, and the most flaws that a record can have.
+printf 'record 32760\nlayout a\nx packed 32760\nlayout b\nx text 32760\n' > wide
+"$PROGRAM" compress -q --flaws 1 wide in | "$PROGRAM" expand | cmp - in
+
+{ echo 'record 32760'; echo 'layout a'; yes 'x packed 1' | head -n 32760; } > many
+head -c 65520 /dev/zero | tr '\0' '\252' > flawed
+"$PROGRAM" compress --flaws 32759 many flawed 2> err > archive
+grep -q '^Plain: 2 records, first in record 1. With --flaws 32760 there would be none.$' err
+"$PROGRAM" compress --flaws 32760 many flawed 2> err | "$PROGRAM" expand --large-layouts | cmp - flawed
+test "$(grep -c '^Flawed field x of layout a .*: 2 records, first in record 1.$' err)" = 32760
