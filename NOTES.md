@@ -17,7 +17,7 @@ None.
 11. With `--flaws 0`, the default, an archive is byte for byte what it was before there was such an option.
 
 ## Other rules that a user would notice
-- `expand` refuses very large layouts unless it's given `--large-layouts`, since a small forged archive could otherwise exhaust memory. README.md has the limits, which keep it near 1 GB.
+- `expand` refuses very large layouts unless it's given `--large-layouts`, since a small forged archive could otherwise exhaust memory. README.md has the limits, which keep it near 1 GB, with or without flaws.
 - A field is flawed in a record if it holds what its kind doesn't allow. One invalid digit is enough, even a leading space. A record's flaws in a layout are its flawed fields there, shared ones included, each counted once.
 - A record has one overlaid area, which runs from the shared fields to its end. Fields after a COBOL REDEFINES have to be repeated in each layout, and two independent areas need a layout for each combination.
 - "Cheapest" means the fewest bits for this record, given what has been learned from those before it. It doesn't look ahead, and layouts don't name their type codes. So where two layouts fit, the one that wins first can keep winning, even if the record's author meant the other.
@@ -27,7 +27,8 @@ None.
 - `compress` writes version 4 of the format, or 7 if `--flaws` is above 0, even for a file that has none. `expand` reads versions 1, 2, 4 and 7. There's no 3, 5 or 6, which one flipped bit would turn into another version.
 - If two layouts cost the same, the likelier one is taken.
 - Bytes after the last whole record are stored as plain bytes, and the report asks whether the record size is right.
-- A flawed value that repeats an earlier one is named as any other is, so those bits are in the report's `form` column. So are the bits that say whether a new value is flawed.
+- A field remembers up to 4,096 recent flawed values, or 32 KB of them, and fewer if the layouts have over 256 fields. One that it has forgotten is spelled again.
+- The report counts no flaws in a record that's stored as plain bytes.
 - Plain bytes take 8 bits each, so a file with the wrong layouts doesn't shrink.
 - `-o` won't name even a pipe or a device that the command line gives as an input, and `compress` won't write an archive to a terminal.
 - Only the file of records that was opened is watched for changes. If another file takes its name during a run, the archive is of the first one.

@@ -33,8 +33,33 @@ Both commands read standard input if no file is named, and write to standard out
 
     10,000,000 bytes became 481,542 bytes.
     The best clue to a record's layout is its field record-type.
+    Plain: 101 records, first in record 3,037. With --flaws 1 there would be none.
 
 `each` is bits per record, and the columns after it split that by model. `form` says whether a value repeats an earlier one, and which. `padding` covers a number's leading zeros too. `framing` is what's left of the archive: its copy of the layouts, its checksums and the ends of its blocks.
+
+## Flawed fields
+A field is *flawed* in a record if it holds what its kind doesn't allow, such as an invalid digit. By default that rules the layout out, and a record with a flaw in every layout is stored as plain bytes. `compress --flaws N`, for N from 0 to 32760, lets it take the cheapest layout in which it has at most N flawed fields, shared ones included. Its other fields are coded as usual, and a flawed value that keeps recurring costs almost nothing. A record that has no flaws in some layout always takes such a layout. `expand` needs no option, but builds from before `--flaws` refuse an archive that was made with N above 0.
+
+**To find a stale field,** start from the report's last line. Say that a program has begun to write `N/A` in every payment's fee. The ledger's archive grows to 7,201,722 bytes, and its report ends:
+
+    Plain: 69,989 records, first in record 2. With --flaws 2 there would be none.
+
+Run it again with that number:
+
+    ./overlaid compress --flaws 2 example/ledger.layouts ledger -o ledger.ovld
+
+The archive is now 468,238 bytes, and the report ends with each flawed field, the commonest first:
+
+    Flawed field fee of layout payment (bytes 32-34): 69,960 records, first in record 2.
+    Flawed shared field account (bytes 13-18): 101 records, first in record 3,037.
+
+The table shows 69,960 payments, so the fee is flawed in all of them, and it's the layout that's out of date. The accounts are only stray damage. Bytes and records are numbered from 1. The report never shows what a field holds, but this does:
+
+    od -A n -t x1 -j $(( (2 - 1) * 100 + 32 - 1 )) -N 3 ledger
+
+A flaw is reported in the layout that the record took, which may not be the one that its author meant. A record that fits some other layout has no flaws at all, so look at the layouts' counts too.
+
+With N above 0 the table has a last column, `flawed`, for the bits that spell a flawed value or refer to an earlier one. Those that say whether a value is flawed are in `form`.
 
 ## Your files
 If the records come from a regular file, named or redirected, and its size or modification time changes while `compress` reads it, the run exits with 3. The `-o` file stays as it was, and `expand` refuses an archive that went to standard output. A change that keeps both the size and the time is missed, and a pipe isn't checked.
@@ -66,7 +91,7 @@ A field is a name, a kind and a size **in bytes**. A record can have up to 32,76
 | `binary` | `COMP` | Anything, read as a signed big-endian number |
 | `filler` | `FILLER` | Anything |
 
-Padding is spaces, low values or high values, and any field may be all padding. A number can be marked as a date, with `YYYYMMDD`, `CYYMMDD`, `YYMMDD`, `YYYYDDD`, `CYYDDD`, `YYDDD`, `MMDDYYYY`, `MMDDYY`, `DDMMYYYY` or `DDMMYY`. It can still hold digits that aren't a date. A record that no layout can hold is stored as plain bytes. One invalid digit rules a layout out, and a leading space is one, so declare a number that's padded with spaces as `text`.
+Padding is spaces, low values or high values, and any field may be all padding. A number can be marked as a date, with `YYYYMMDD`, `CYYMMDD`, `YYMMDD`, `YYYYDDD`, `CYYDDD`, `YYDDD`, `MMDDYYYY`, `MMDDYY`, `DDMMYYYY` or `DDMMYY`. It can still hold digits that aren't a date. One invalid digit makes a field flawed, and a leading space is one, so declare a number that's padded with spaces as `text`.
 
 A few KB of layouts can ask for gigabytes of memory, so `expand` refuses an archive whose layouts have more than 10,000 lines, 1 MB of text or 4 MB of fields in all, unless it's given `--large-layouts`. `compress` takes layouts of any size, and its report says when that option will be needed.
 
@@ -80,7 +105,9 @@ These are for a million records of the example ledger, which is 100 MB, on one c
 | bzip2 | 11.3 MB | 4 s |
 | gzip -9 | 15.9 MB | 13 s |
 
-Memory grows while each field collects its recent values, and stops at a limit that the layouts set, of up to about 350 KB a field. The ledger took about 10 MB, whether it was 500 KB or 5 GB long. A record that fits several layouts is priced in each, so many layouts that fit everything are slow.
+With `--flaws 1`, both commands take about a quarter longer. A flawed record may be priced in more layouts, so with every fee stale, compressing took 2.4 s.
+
+Memory grows while each field collects its recent values, and stops at a limit that the layouts set, of up to about 350 KB a field. `--flaws` adds about 8 KB to a field, and room for its recent flawed values, which takes up to about 80 KB more. All fields share 8 MB for those values, though each keeps at least one. The ledger took about 10 MB, whether it was 500 KB or 5 GB long. A record that fits several layouts is priced in each, so many layouts that fit everything are slow.
 
 ## What's proved, and what isn't
 **Getting the file back.** These parts are proved, but the whole round trip is only tested.
@@ -95,9 +122,14 @@ Memory grows while each field collects its recent values, and stops at a limit t
 
 **Choosing a layout.** These are proved.
 - A field fits exactly when the table of kinds above says so. src/kinds.stet states that table, and shares no code with the program's own check.
-- A record is stored as plain bytes exactly when no layout can represent it.
-- Of the layouts that can, none has a lower price than the one that's taken, and none with the same price is likelier. A price here is for every field, though the program stops pricing a layout once it has lost. The claim leaves out a record that would crash the writer in some layout. It's only tested that a price is the bits that writing really takes, and that the record is then written.
+- A whole record is stored as plain bytes exactly when it has more than N flaws in every layout.
+- No record takes a layout in which it has more than N flaws, nor one in which it has any if another has none.
+- Of the layouts that it may take, none has a lower price than the one that's taken, and none with the same price is likelier. A price here is for every field, flawed or not, though the program stops pricing a layout once it has lost. The claim leaves out a record that would crash the writer in some layout. It's only tested that a price is the bits that writing really takes, and that the record is then written.
 - Pricing a layout writes nothing, and changes nothing that has been learned or counted for the report.
+
+**The report on flaws.** These parts are proved, but the lines that are printed are only tested.
+- When a record's fields are written, it's counted once for each one that's flawed in it, and for no other. That's for fields that have a model for flaws. It's only tested that all that need one have it.
+- The step that raises the `--flaws` on the `Plain` line raises it just as far as one record needs, and never lowers it.
 
 **Damage and memory.** These parts are proved.
 - No text crashes the reading of layouts, and no coded bytes crash the reading of one nibble or plain byte. That the rest of `expand` doesn't crash is only tested.
@@ -109,17 +141,20 @@ Checked at run time:
 - Before a new `-o` file gets any bytes, its mode is read back. The run stops if that lets others read or write more than the input's does.
 
 Only tested, on examples, generated layouts and records, and simulated disk failures:
-- A whole file comes back byte for byte. The files are long enough to fill and replace a field's recent values, and have all ten date formats. Archives that each version of the format wrote still expand.
+- A whole file comes back byte for byte, with and without `--flaws`. The files are long enough to fill and replace a field's recent values, flawed ones too, and have all ten date formats. Archives that each version of the format wrote still expand.
+- Without `--flaws`, one kept archive is written again byte for byte, and the example ledger's is the size that it was.
+- With `--flaws 1`, the ledger's archive stays under 550,000 bytes with a bad digit in every twentieth record, and under 500,000 with every fee stale.
 - A long file of ASCII numbers that end in a letter or a brace comes within 2% of its size with zones 3 and 7.
 - The layout that's taken is the cheapest when the record is really written in each.
 - The field that gives the layout away is found, and its codes are learned, on generated sets of 200 codes.
 - A damaged or incomplete archive is refused without a crash. So is one with right checksums and hostile sizes, layouts or coded bytes. The largest layouts that `expand` accepts unasked take under 1 GB before any records are read.
 - Once the recent values have filled their slots, a file ten times as long takes no more memory, in whole runs of both commands, on files and on pipes.
 - The report's bits match the archive, and are charged to the right field and model.
+- The report names each flaw that was stored, with its count and its first record, and the lowest `--flaws` that leaves no whole record plain.
 - A run that fails leaves the file named by `-o` as it was.
 - Records that change at any point of their reading are refused.
 - No output goes to a file that the run reads, by any name, link or redirection.
 - A new `-o` file takes its input's permissions, group and access list, and is never more open while it's written.
 
 ## The code
-Start at src/records.stet, which chooses a layout and codes a record. src/fields.stet codes one field, src/clues.stet learns what gives the layout away, and src/model.stet holds the odds and prices trials. The archive's format is at the top of src/archive.stet. src/main.stet and src/outputs.stet guard the user's files. src/proofs/ has the longer proofs, and the terms that the claims use.
+Start at src/records.stet, which chooses a layout and codes a record. src/flaws.stet finds the layouts that a record may take, src/field_coder.stet keeps a field's flawed values apart from its sound ones, src/fields.stet codes either, src/clues.stet learns what gives the layout away, and src/model.stet holds the odds and prices trials. The archive's format is at the top of src/archive.stet. src/main.stet and src/outputs.stet guard the user's files. src/proofs/ has the longer proofs, and the terms that the claims use.
