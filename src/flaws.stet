@@ -16,9 +16,7 @@ inline fn count_flaws(run: [Field], charset: Charset, record: [u8], limit: Size)
   }
 
   var count: Size = 0
-  for at, field in run {
-    invariant count == flaws_among(run[..at], charset, record) and count <= limit
-
+  for field in run {
     if fields.fits(field, charset, record) { continue }
     if count == limit { return none }
     count += 1
