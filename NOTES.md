@@ -1,7 +1,7 @@
 # Notes
 
 ## Open questions
-None.
+- Rule 7 and `--report`: no system call replaces two files at once. Both are written in full and synced before either takes its name, so a full disk or a failed write changes neither. The archive takes its name first. If the report's rename then fails, as for a file that's mounted by itself, the run exits with 3 and leaves the whole new archive beside the old report. Is that acceptable? Undoing it would need a spare copy of the old archive, and access to the rest of its folder.
 
 ## Rules that must always hold
 1. I get my file back byte for byte, whatever is in it: invalid digits, unusual signs, rubbish in unused space, or a last record that's cut short. That holds whatever `--flaws` is. Archives of earlier versions still expand.
@@ -12,9 +12,11 @@ None.
 6. The report tells the truth: its bits add up to the archive's size, each is charged to the field that spent it, and it names exactly the flaws that were stored. It never shows what a field holds.
 7. A run that fails or is refused leaves my files as they were.
 8. `compress` never finishes an archive of a regular file whose size or modification time changed between its opening and the end of its reading.
-9. A run never writes its output over or onto a file that it reads, however either is named or redirected.
-10. A new `-o` file never gives other users a permission that its input doesn't, even while it's being written. So on a disk that ignores modes, such as FAT, a run whose file would be more open than its input exits with 3.
+9. A run never writes its output or its report over or onto a file that it reads, however either is named or redirected.
+10. A new `-o` or `--report` file never gives other users a permission that its input doesn't, even while it's being written. So on a disk that ignores modes, such as FAT, a run whose file would be more open than its input exits with 3.
 11. With `--flaws 0`, the default, an archive is byte for byte what it was before there was such an option.
+12. A run with `--report FILE` that exits with 0 has left its whole report in FILE, and nothing else. That's exactly the text that standard error gets without the option.
+13. The archive is byte for byte the same with `--report` as without it. So a run whose report would go where its archive does is refused.
 
 ## Other rules that a user would notice
 - `expand` refuses very large layouts unless it's given `--large-layouts`, since a small forged archive could otherwise exhaust memory. README.md has the limits, which keep it near 1 GB, with or without flaws.
@@ -32,6 +34,8 @@ None.
 - Plain bytes take 8 bits each, so a file with the wrong layouts doesn't shrink.
 - `-o` won't name even a pipe or a device that the command line gives as an input, and `compress` won't write an archive to a terminal.
 - Only the file of records that was opened is watched for changes. If another file takes its name during a run, the archive is of the first one.
-- A new `-o` file belongs to whoever ran the command, even root. The input's owner gets only what its group or everyone else does.
-- A new `-o` file takes its input's access list, or has none, whatever its folder would hand down.
+- A new `-o` or `--report` file belongs to whoever ran the command, even root. The input's owner gets only what its group or everyone else does.
+- A new `-o` or `--report` file takes its input's access list, or has none, whatever its folder would hand down.
+- `--report` may name a pipe, a device or a stream such as /dev/stdout, as `-o` may. The report is then added to whatever that has already had, just before an `-o` archive takes its name.
+- If `--report` names the file that standard error goes to, a run that succeeds replaces that file.
 - If `expand` is writing to standard output when it meets damage, the blocks before the damage have already been written, and they're right.
