@@ -22,6 +22,7 @@ data Compress {
   layouts: cli.File,    // the file that describes the possible layouts
   input: cli.File?,     // the records, or else standard input
   output: cli.File?,    // write the archive here, and not to standard output
+  report: cli.File?,    // write the report here, and not to standard error
   flaws: MaxFlaws = 0,  // let a record take a layout in which up to N of its fields are flawed
   quiet: Bool,          // don't print the report of bits spent
 }
@@ -38,6 +39,7 @@ Compress is cli.Cli {
   layouts as "LAYOUTS",
   input as "RECORDS",
   output as "-o --output FILE",
+  report as "--report FILE",
   flaws as "--flaws N",
   quiet as "-q --quiet"
 }
@@ -59,15 +61,34 @@ fn compress(options: Compress) {
   if options.output is none and Terminal.is_terminal(:output) { fail Refusal.terminal }
   layouts_text = io.read_text(options.layouts.path())
   input = Input.open(options.input?.path())
+  if options.report is some(file) {
+    with_report_file(file.path(), input, keep => {
+      _ = write_archive(options, layouts_text, input, text => keep("{text}\n"))
+    })
+  } else {
+    text = write_archive(options, layouts_text, input, _ => {})
+    if not options.quiet { io.print_error(text) }
+  }
+}
+
+// Returns the report. `keep` gets it first, so if that fails, the `-o` file stays as it was.
+fn write_archive(
+  options: Compress,
+  layouts_text: Str,
+  input: Input,
+  keep: fn(Str) fails io.Error,
+) -> Text {
   var reader = input.reader()
   var report = ""
   write_output(options.output?.path(), input, write => {
     report = archive
       .compress(layouts_text, count => input.next_records(edit reader, count), write, options.flaws)
       .text()
+
+    keep(report)
   })
 
-  if not options.quiet { io.print_error(report) }
+  report
 }
 
 fn expand(options: Expand) {
@@ -172,7 +193,8 @@ fn main() -> u8 {
       Refusal(refusal) => report_error(2, refusal.message)
       StderrIsInput(_) => 2
       RecordsChanged(_) => report_error(3, "the file of records changed while being read")
-      OutputTooOpen(_) => report_error(3, "this disk can't keep the output as private as the input")
+      OutputTooOpen(file) =>
+        report_error(3, "this disk can't keep {file.name} as private as the input")
       io.Error(error) => report_error(3, "{error}")
     }
   }

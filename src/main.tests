@@ -270,8 +270,13 @@ fn access_to_output() -> List<(Int, Int)> {
 
 fn each_command() -> Str { each("compress layouts in -o out", "expand archive -o out") }
 
+// Each of these makes the file "out".
+fn each_maker() -> Str {
+  each("compress layouts in -o out", "expand archive -o out", "compress layouts in --report out")
+}
+
 test "a new output is never more open than its input, even while it's written" with scenarios {
-  (command, mode) = (each_command(), each(0o600, 0o640, 0o666, 0o755))
+  (command, mode) = (each_maker(), each(0o600, 0o640, 0o666, 0o755))
   with_tool(() => {
     share_inputs(mode, 7)
     for operation in 1..1000 {
@@ -291,7 +296,7 @@ test "a new output is never more open than its input, even while it's written" w
 }
 
 test "a new output is private if it can't take its input's group" with scenarios {
-  (command, mode) = (each_command(), each(0o644, 0o664, 0o604, 0o444))
+  (command, mode) = (each_maker(), each(0o644, 0o664, 0o604, 0o444))
   with_tool(() => {
     share_inputs(mode, 7)
     main_host().edit_disk(disk => { (disk.user, disk.group) = (5, 5) })
@@ -302,7 +307,7 @@ test "a new output is private if it can't take its input's group" with scenarios
 
 test "a disk that ignores modes only gets a file that's no more open than its input"
     with scenarios {
-  command = each_command()
+  command = each_maker()
   (mode, disk_mode, is_allowed) = each(
     (0o600, 0o700, true),
     (0o644, 0o755, true),
@@ -315,7 +320,10 @@ test "a disk that ignores modes only gets a file that's no more open than its in
   with_tool(() => {
     share_inputs(mode, 0)
     main_host().edit_disk(disk => { disk.fixed_mode = disk_mode })
-    expect run_command(command).exit_code == if is_allowed { 0 } else { 3 }
+    result = run_command(command)
+    name = if command.contains("--report") { "out" } else { "the output" }
+    refused = failure(3, "this disk can't keep {name} as private as the input")
+    expect if is_allowed { result.exit_code == 0 } else { result == refused }
     expect access_to_output().size == Int(is_allowed)
   })
 }
@@ -340,5 +348,124 @@ test "whatever fails, the output is the old file or the whole new one" with scen
     _ = archive_of_input()
     if each(true, false) { write_file("out", "yesterday") }
     check_all_or_nothing(each_command())
+  })
+}
+
+test "--report keeps the report in a file, which can be read back through an archive"
+    with scenarios {
+  records = "P0012005P00120NAP0?120NAP00130NAP0013005"
+  report = """
+    field             bytes  records   bits    each   form  padding  sign  date  digits  text  rubbish  flawed
+    shared                         4     28    6.94
+      type                1              28    6.94   3.54     1.40                      2.00
+    layout pay                     4    126   31.39
+      amount              5              50   12.57   4.47     1.44  2.00          4.66
+      fee                 2              75   18.82  10.18     0.70  1.00          0.83                   6.10
+    choice of layout               5     14    2.87
+    plain bytes                    1     64   64.00
+    framing                             992
+    total                          5  1,224  244.80
+
+    40 bytes became 153 bytes.
+    Flawed field fee of layout pay (bytes 7-8): 2 records, first in record 2.
+    Plain: 1 record, first in record 3. With --flaws 2 there would be none.
+    """
+
+  with_tool(() => {
+    write_file("layouts", "record 8 ascii\ntype text 1\nlayout pay\namount zoned 5\nfee zoned 2\n")
+    write_file("in", records)
+    expect run_command("compress --flaws 1 --report night.txt layouts in -o archive")
+      == CommandResult {}
+    expect run_command("expand archive") == CommandResult { stdout: records }
+    expect run_command("compress -q layouts night.txt -o copy") == CommandResult {}
+    expect run_command("expand copy") == CommandResult { stdout: "{report}\n" }
+  })
+}
+
+test "a report replaces all of a longer one, even with -q" with scenarios {
+  report = """
+    field             bytes  records  bits    each  form  padding  sign  date  digits  text  rubbish
+    shared                         2     0
+    layout count                   2    30   14.93
+      items               4             30   14.93  4.70     2.70  4.00          3.53
+    choice of layout               3    11    3.58
+    plain bytes                    1    48   48.00
+    framing                            791
+    total                          3   880  293.33
+
+    14 bytes became 110 bytes.
+    The input ends with 2 bytes of a record. Is the record size right?
+    Plain: 1 record, first in record 3. With --flaws 1 there would be none.
+    """
+
+  with_tool(() => {
+    write_file("layouts", "record 4 ascii\nlayout count\nitems zoned 4\n")
+    write_file(
+      "logs/night.txt",
+      "Last night's report, which was longer than tonight's.\n".repeat(20),
+    )
+    command = "compress layouts -q -o archive --report logs/night.txt"
+    expect run_command(command, input: "0001000200?300") == CommandResult {}
+    expect read_file("logs/night.txt") == "{report}\n"
+  })
+}
+
+// Checks that --report moves standard error's text to its file, and changes nothing else.
+fn check_report_moves(command: Str, records: Str) {
+  without = run_command(command, input: records)
+  archive = read_file_bytes("archive")
+  write_file("archive", "yesterday")
+  expect without.exit_code == 0
+  expect run_command("{command} --report night", input: records)
+    == CommandResult { ..without, stderr: "" }
+  expect read_file("night") == without.stderr
+  expect read_file_bytes("archive") == (archive else copy "yesterday".bytes)
+}
+
+test "a report's file gets what standard error would, and the archive is the same" with scenarios {
+  records: Str = each(pay_records, "")
+  command = "compress --flaws {each(0, 1, 32760)} layouts {each("in", "")} {each("-o archive", "")}"
+  with_tool(() => {
+    write_file("layouts", pay_layouts)
+    write_file("in", records)
+    check_report_moves(command, records)
+  })
+}
+
+test "--report needs a name, is only for compress, and is in its help" with scenarios {
+  with_tool(() => {
+    _ = archive_of_input()
+    for command in ["compress layouts in -o out --report", "expand --report out archive"] {
+      result = run_command(command)
+      expect result.exit_code == 2 and result.stdout == "" and result.stderr.contains("--report")
+      expect read_file_bytes("out") is none
+    }
+
+    expect run_command("compress --help").stdout.contains("--report FILE")
+  })
+}
+
+test "a report that can't be written is named, before any archive is written" with scenarios {
+  command = "compress layouts in {each("-o out", "")} --report"
+  with_tool(() => {
+    write_file("out", "yesterday")
+    write_file("logs/old", "")
+    expect run_command("{command} nowhere/night")
+      == failure(3, `"nowhere/night": no such file or folder`)
+    expect run_command("{command} logs") == failure(3, `"logs": it's a folder`)
+    expect read_file("out") == "yesterday"
+  })
+}
+
+test "a run that fails leaves the report as it was, and its message goes to standard error"
+    with scenarios {
+  (command, exit_code) =
+    each(("in in -o out", 2), ("layouts x -o out", 3), ("layouts in -o nowhere/out", 3))
+  with_tool(() => {
+    if each(true, false) { write_file("night", "yesterday") }
+    before = read_file("night")
+    result = run_command("compress {command} --report night")
+    expect result.exit_code == exit_code and result == run_command("compress {command}")
+    expect read_file("night") == before
   })
 }

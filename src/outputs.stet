@@ -1,11 +1,11 @@
-// Writes a command's output, and decides who may use it.
+// Writes a command's output and its report, and decides who may use them.
 part of main
 
 const private_mode = 0o600
 const read_and_write = 0o666
 
 // The output is on a disk that ignores modes, as FAT does.
-type OutputTooOpen {}
+type OutputTooOpen { name: Text }
 
 // Like `io.save_or_print`, but a new file takes the input's permissions before it gets any bytes.
 fn write_output<E>(
@@ -35,23 +35,60 @@ fn save_new_like<E>(
   input: Input,
   fill: fn(fn([u8]) fails io.Error) fails E | io.Error,
 ) {
+  with_draft(path, "the output", input, draft => {
+    var size = 0
+    fill(bytes => {
+      if Disk.write_at(draft, size, bytes) is :failed(reason) { fail io.error(path, reason) }
+      size += bytes.size
+    })
+  })
+}
+
+// Gives `work` a function to call once, with the whole report. When that call returns, the report
+// is on the disk, but it only takes the name `path` if the rest of `work` succeeds too.
+fn with_report_file<E>(
+  path: Path,
+  input: Input,
+  work: fn(fn([u8]) fails io.Error) fails E | io.Error,
+) {
+  system.private_file_modes()
+  if is_stream(path) {
+    work(report => io.save_or_print(path, write => write(report)))
+    return
+  }
+
+  check_can_save(path)
+  with_draft(path, path.display(), input, draft => {
+    work(report => {
+      if Disk.write_at(draft, 0, report) is :failed(reason) { fail io.error(path, reason) }
+      if Disk.sync(draft, true) is :failed(reason) { fail io.error(path, reason) }
+    })
+  })
+}
+
+// Whether `path` is a pipe, a device or an open descriptor such as /dev/stdout, which may lead to a
+// regular file. A save never follows the link to one of those.
+fn is_stream(path: Path) -> Bool {
+  stat = io.stat(path) else return false
+  if stat.kind is not :file { return stat.kind is not :folder }
+  target = file_details.resolve_link(path) catch io.Error { reason: :denied, .. } { return true }
+  file_details.metadata(target, follow: false)?.kind == :link
+}
+
+// The draft replaces `path` if `fill` succeeds. It has the old file's permissions, if there is one.
+fn with_draft<E>(path: Path, called: Str, input: Input, fill: fn(OpenFile) fails E | io.Error) {
   options = SaveOptions { mode: private_mode }
   file_details.with_parent(file_details.resolve_link(path), (folder, name) => {
     file_changes.with_uncommitted_file_in(folder, name, options, draft => {
-      if draft.replaces is none { input.give_permissions(draft.file) }
-      var size = 0
-      fill(bytes => {
-        if Disk.write_at(draft.file, size, bytes) is :failed(reason) { fail io.error(path, reason) }
-        size += bytes.size
-      })
-
+      if draft.replaces is none { input.give_permissions(draft.file, called) }
+      fill(draft.file)
       draft.commit()
     })
   })
 }
 
 // The draft is private at first, and stays so unless it can take a regular input's group.
-fn Input.give_permissions(self, draft: OpenFile) {
+fn Input.give_permissions(self, draft: OpenFile, name: Str) {
   owner = file_details.metadata_of(draft).user
   is_copied = @copy_permissions(draft) catch error {
     if error.reason is not :denied | :invalid | :unsupported { fail error }
@@ -62,7 +99,7 @@ fn Input.give_permissions(self, draft: OpenFile) {
   file_details.set_metadata(draft, mode: if is_copied { none } else { private_mode }, user: owner)
 
   made = file_details.metadata_of(draft)
-  if made.mode & 0o066 & ~@widest_mode_for(made.group) != 0 { fail OutputTooOpen {} }
+  if made.mode & 0o066 & ~@widest_mode_for(made.group) != 0 { fail OutputTooOpen { name } }
 }
 
 // This copies any access list too, without which the same mode could let in other people.
