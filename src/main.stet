@@ -46,9 +46,10 @@ Compress is cli.Cli {
 
 Expand is cli.Cli { input as "ARCHIVE", output as "-o --output FILE" }
 
-table Refusal     | message: Str {
-  output_is_input | "the output would replace a file that's being read"
-  terminal        | "an archive can't be shown on a terminal, so name a file with -o"
+table Refusal      | message: Str {
+  output_is_input  | "the output would replace a file that's being read"
+  report_is_output | "the report and the archive can't go to the same file"
+  terminal         | "an archive can't be shown on a terminal, so name a file with -o"
 }
 
 type RecordsChanged {}
@@ -58,12 +59,20 @@ type StderrIsInput {}
 
 fn compress(options: Compress) {
   refuse_to_write_on([options.layouts, options.input], options.output)
+  if options.report?.path() is some(path) {
+    refuse_to_write_on([options.layouts, options.input], options.report)
+    refuse_to_share(path, options.output?.path())
+  }
+
   if options.output is none and Terminal.is_terminal(:output) { fail Refusal.terminal }
   layouts_text = io.read_text(options.layouts.path())
   input = Input.open(options.input?.path())
-  if options.report is some(file) {
-    with_report_file(file.path(), input, keep => {
+  if options.report?.path() is some(path) {
+    with_report_file(path, input, keep => {
       _ = write_archive(options, layouts_text, input, text => keep("{text}\n"))
+
+      // On a disk that ignores case, two new names may only now turn out to be one.
+      refuse_to_share(path, options.output?.path())
     })
   } else {
     text = write_archive(options, layouts_text, input, _ => {})
@@ -118,6 +127,24 @@ fn refuse_to_write_on(inputs: [cli.File?], output: cli.File?) {
 
     if is_clash { fail Refusal.output_is_input }
   }
+}
+
+// Even a pipe or a device can't take both the report and the archive, unless it drops them.
+fn refuse_to_share(report: Path, output: Path?) {
+  if report.display() == "/dev/null" { return }
+  is_clash = if output is some(named) and io.stat(named) is none and io.stat(report) is none {
+    is_same_new_name(report, named)
+  } else {
+    io.is_same_file(report, output else "/dev/stdout")
+  }
+
+  if is_clash { fail Refusal.report_is_output }
+}
+
+fn is_same_new_name(first: Path, second: Path) -> Bool {
+  one = file_details.resolve_link(first)
+  other = file_details.resolve_link(second)
+  io.is_within(one, other) and io.is_within(other, one)
 }
 
 fn is_same_regular_file(first: Path, second: Path) -> Bool {

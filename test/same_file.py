@@ -1,5 +1,5 @@
 #!/usr/bin/env python3
-"""Sends the built program's output to the files that it reads."""
+"""Sends the built program's output to the files that it reads, and its report to its archive."""
 import itertools
 import os
 import subprocess
@@ -88,3 +88,45 @@ for command in [
 # But a pipe that's named as both would wait for itself.
 os.mkfifo("pipe")
 check_refused("compress layouts pipe -o pipe")
+
+# A report's file is guarded as the output is, and may be given in the same ways.
+REPORT = run("compress layouts f").stderr
+REPORTS = ["--report {}", "--report /dev/stdout >> {}", "--report /dev/fd/4 4>> {}"]
+
+for (read, name, output), report in itertools.product(READS, REPORTS):
+    if not read.startswith("compress"):
+        continue
+    for alias in [name, f"./{name}", f"{name}.symlink", f"{name}.link"]:
+        check_refused(f"{read} -o other {report.format(alias)}")
+
+    Path("night").write_bytes(b"")
+    command = f"{read} -o other {report.format('night')}"
+    assert (run(command).returncode, changed_files()) == (0, {}), command
+    assert (Path("other").read_bytes(), Path("night").read_bytes()) == (FILES["a"], REPORT), command
+
+
+def check_not_shared(options):
+    before = sorted(os.listdir())
+    result = run(f"compress layouts f {options}")
+    assert (result.returncode, result.stdout, changed_files()) == (2, b"", {}), (options, result)
+    assert b"can't go to the same file" in result.stderr and sorted(os.listdir()) == before, options
+
+
+for write, alias in itertools.product(WRITES, ["a", "./a", "a.symlink", "a.link"]):
+    if write != "> {}":
+        check_not_shared(f"{write.format('a')} --report {alias}")
+
+# These all lead to a file that isn't there yet.
+os.mkdir("folder")
+os.symlink(".", "here")
+os.symlink("new", "new.symlink")
+os.symlink("../new.symlink", "folder/link")
+NEW = ["new", "folder/../new", "here/new", "new.symlink", "folder/link", '"$PWD/new"']
+for output, report in itertools.product(NEW, NEW):
+    check_not_shared(f"-o {output} --report {report}")
+
+check_not_shared("--report /dev/stdout")
+check_not_shared("-o /dev/stderr --report /dev/fd/2")
+check_not_shared("-o pipe --report pipe")
+for options in ["-o /dev/null --report /dev/null", "--report /dev/null > /dev/null"]:
+    assert run(f"compress layouts f {options}").returncode == 0, options
