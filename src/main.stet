@@ -69,7 +69,7 @@ fn compress(options: Compress) {
   input = Input.open(options.input?.path())
   if options.report?.path() is some(path) {
     with_report_file(path, input, keep => {
-      _ = write_archive(options, layouts_text, input, text => keep("{text}\n"))
+      _ = write_archive(options, layouts_text, input, text => keep(as_printed(text)))
 
       // On a disk that ignores case, two new names may only now turn out to be one.
       refuse_to_share(path, options.output?.path())

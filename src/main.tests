@@ -432,6 +432,14 @@ test "a report's file gets what standard error would, and the archive is the sam
   })
 }
 
+test "a report's file shows control characters in a name as standard error does" with scenarios {
+  name = each("a\u{1}\u{7f}b", "\u{85}é\u{202e}", "\u{1b}[1;31mred\u{1b}[m", "\u{1b}[2J\u{1b}[3")
+  with_tool(() => {
+    write_file("layouts", "record 1 ascii\nlayout {name}\n{name} zoned 1")
+    check_report_moves("compress --flaws 1 layouts -o archive", "?")
+  })
+}
+
 test "--report needs a name, is only for compress, and is in its help" with scenarios {
   with_tool(() => {
     _ = archive_of_input()
