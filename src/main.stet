@@ -2,7 +2,7 @@
 part outputs
 
 import cli
-import file_changes { SaveOptions }
+import file_changes { PendingFile, SaveOptions }
 import file_details
 import io
 import system { OpenFile }

@@ -508,3 +508,109 @@ test "the report never replaces the archive on a disk that ignores case" with sc
     expect run_command("expand out") == CommandResult { stdout: input }
   })
 }
+
+type Age = before | after
+
+// Runs compress on a disk that `spoil` has changed. Returns its result, and then whether the
+// archive and the report are from before it or after it. A part of either fails the test.
+fn run_with_report(had_files: Bool, spoil: fn()) -> (CommandResult, Age, Age) {
+  write_file("logs/other", "")
+  for name in ["out", "logs/night"] {
+    if had_files { write_file(name, "yesterday") } else { remove_file(name) }
+  }
+
+  before = read_file_bytes("out")
+  printed = run_command("compress layouts in -o archive").stderr
+  spoil()
+  result = run_command("compress layouts in -o out --report logs/night")
+  age_of = [("out", read_file_bytes("archive")), ("logs/night", copy printed.bytes)].map(
+    ((name, whole)) => {
+      if read_file_bytes(name) == before { return Age.before }
+      expect read_file_bytes(name) == whole
+      Age.after
+    }
+  )
+
+  (result, age_of[0], age_of[1])
+}
+
+test "a disk that fills up at any point leaves both the archive and the report as they were"
+    with scenarios {
+  had_files = each(true, false)
+  with_tool(() => {
+    var blamed = Set<Text>()
+    for room in 0..100_000 by 50 {
+      main_host().edit_disk(disk => { disk.free_bytes = 1_000_000 })
+      (result, archive, report) = run_with_report(had_files, () => {
+        main_host().edit_disk(disk => { disk.free_bytes = room })
+      })
+
+      if result.exit_code == 0 { break }
+      expect (result.exit_code, archive, report) == (3, :before, :before)
+      blamed.add(result.stderr)
+    }
+
+    expect blamed == Set.of(
+      ["out", "logs/night"].map(name => failure(3, "\"{name}\": the disk is full").stderr)
+    )
+  })
+}
+
+test "a failed sync of either file leaves both as they were" with scenarios {
+  (had_files, good_syncs) = (each(true, false), each(0, 1))
+  with_tool(() => {
+    (result, archive, report) = run_with_report(had_files, () => {
+      main_host().edit_disk(disk => { disk.syncs_before_failure = good_syncs })
+    })
+
+    expect (result.exit_code, archive, report) == (3, :before, :before)
+    expect result.stderr.contains(if good_syncs == 0 { `"logs/night"` } else { `"out"` })
+  })
+}
+
+test "whichever call fails, a report is whole, and is only new if its archive is" with scenarios {
+  set_time_limit(120s)
+  had_files = each(true, false)
+  with_tool(() => {
+    var outcomes = List<(Age, Age)>(), is_past_the_last_call = false, call = 0
+    while not is_past_the_last_call {
+      (result, archive, report) = run_with_report(had_files, () => {
+        main_host().edit_disk(disk => { disk.failing_calls = [call] })
+      })
+
+      main_host().edit_disk(disk => {
+        is_past_the_last_call = not replace(edit disk.failing_calls, []).is_empty()
+      })
+
+      if result.exit_code == 0 {
+        expect (result, archive, report) == (CommandResult {}, :after, :after)
+      } else {
+        expect result.exit_code == 3
+        outcomes.push((archive, report))
+      }
+
+      call += 1
+    }
+
+    // The last two are failures of the calls that follow each rename.
+    outcomes.dedup()
+    expect outcomes == [(:before, :before), (:after, :before), (:after, :after)]
+  })
+}
+
+test "whichever call fails for a new report, the message names a file" with scenarios {
+  with_tool(() => {
+    var named = Set<Text>()
+    for call in 0..150 {
+      remove_file("night")
+      main_host().edit_disk(disk => { disk.failing_calls = [call] })
+      if run_command("compress layouts --report night").stderr.split('"').get(1) is some(name) {
+        named.add(name)
+      }
+
+      main_host().edit_disk(disk => { disk.failing_calls = [] })
+    }
+
+    expect named == Set.of<Text>(["layouts", "night", "/dev/stdin", "/dev/stdout", "/dev/stderr"])
+  })
+}

@@ -5,7 +5,7 @@ const private_mode = 0o600
 const read_and_write = 0o666
 
 // The output is on a disk that ignores modes, as FAT does.
-type OutputTooOpen { name: Text }
+type OutputTooOpen { name: Text = "the output" }
 
 // Like `io.save_or_print`, but a new file takes the input's permissions before it gets any bytes.
 fn write_output<E>(
@@ -35,10 +35,11 @@ fn save_new_like<E>(
   input: Input,
   fill: fn(fn([u8]) fails io.Error) fails E | io.Error,
 ) {
-  with_draft(path, "the output", input, draft => {
+  with_draft(path, draft => {
+    if draft.replaces is none { input.give_permissions(draft.file) }
     var size = 0
     fill(bytes => {
-      if Disk.write_at(draft, size, bytes) is :failed(reason) { fail io.error(path, reason) }
+      if Disk.write_at(draft.file, size, bytes) is :failed(reason) { fail io.error(path, reason) }
       size += bytes.size
     })
   })
@@ -58,10 +59,19 @@ fn with_report_file<E>(
   }
 
   check_can_save(path)
-  with_draft(path, path.display(), input, draft => {
+  with_draft(path, draft => {
+    if draft.replaces is none {
+      input.give_permissions(draft.file) catch failure {
+        match failure {
+          OutputTooOpen(_) => fail OutputTooOpen { name: path.display() }
+          io.Error(error) => fail io.error(path, error.reason)
+        }
+      }
+    }
+
     work(report => {
-      if Disk.write_at(draft, 0, report) is :failed(reason) { fail io.error(path, reason) }
-      if Disk.sync(draft, true) is :failed(reason) { fail io.error(path, reason) }
+      if Disk.write_at(draft.file, 0, report) is :failed(reason) { fail io.error(path, reason) }
+      if Disk.sync(draft.file, true) is :failed(reason) { fail io.error(path, reason) }
     })
   })
 }
@@ -96,19 +106,18 @@ fn is_stream(path: Path) -> Bool {
 }
 
 // The draft replaces `path` if `fill` succeeds. It has the old file's permissions, if there is one.
-fn with_draft<E>(path: Path, called: Str, input: Input, fill: fn(OpenFile) fails E | io.Error) {
+fn with_draft<E>(path: Path, fill: fn(PendingFile) fails E | io.Error) {
   options = SaveOptions { mode: private_mode }
   file_details.with_parent(file_details.resolve_link(path), (folder, name) => {
     file_changes.with_uncommitted_file_in(folder, name, options, draft => {
-      if draft.replaces is none { input.give_permissions(draft.file, called) }
-      fill(draft.file)
+      fill(draft)
       draft.commit()
     })
   })
 }
 
 // The draft is private at first, and stays so unless it can take a regular input's group.
-fn Input.give_permissions(self, draft: OpenFile, name: Str) {
+fn Input.give_permissions(self, draft: OpenFile) {
   owner = file_details.metadata_of(draft).user
   is_copied = @copy_permissions(draft) catch error {
     if error.reason is not :denied | :invalid | :unsupported { fail error }
@@ -119,7 +128,7 @@ fn Input.give_permissions(self, draft: OpenFile, name: Str) {
   file_details.set_metadata(draft, mode: if is_copied { none } else { private_mode }, user: owner)
 
   made = file_details.metadata_of(draft)
-  if made.mode & 0o066 & ~@widest_mode_for(made.group) != 0 { fail OutputTooOpen { name } }
+  if made.mode & 0o066 & ~@widest_mode_for(made.group) != 0 { fail OutputTooOpen {} }
 }
 
 // This copies any access list too, without which the same mode could let in other people.
