@@ -38,14 +38,15 @@ WAYS = {
     "cat {name} | {run}": False,
     "cat {name} | {run} /dev/stdin": False,
 }
-COMMANDS = {"f": '"$PROGRAM" compress -q layouts -o', "a": '"$PROGRAM" expand -o'}
+COMPRESS = ['"$PROGRAM" compress -q layouts -o', '"$PROGRAM" compress layouts -o /dev/null --report']
+COMMANDS = [*(("f", command) for command in COMPRESS), ("a", '"$PROGRAM" expand -o')]
 GROUPS = [os.getegid(), *([1234, 5678] if os.geteuid() == 0 else os.getgroups())]
 
 for name in ["f", "a", "out"]:
     os.symlink(name, f"{name}.symlink")
 
 rng = random.Random(1)
-for (way, is_regular), (name, command), _ in itertools.product(WAYS.items(), COMMANDS.items(), range(12)):
+for (way, is_regular), (name, command), _ in itertools.product(WAYS.items(), COMMANDS, range(12)):
     mode, group = rng.randrange(0o10000) | (0o600 if "<>" in way else 0o400), rng.choice(GROUPS)
     os.chown(name, 4321 if os.geteuid() == 0 else -1, group)
     os.chmod(name, mode)
@@ -92,10 +93,20 @@ except (AttributeError, OSError):
 
 # The folder's list doesn't let in someone whom the input keeps out.
 os.chmod("f", 0o640)
-run(f"{COMMANDS['f']} folder/out f")
-assert mode_of("folder/out") == 0o640 and ACL not in os.listxattr("folder/out")
+for number, command in enumerate(COMPRESS):
+    # The second time, the file is already there.
+    for _ in range(2):
+        run(f"{command} folder/out{number} f")
+        assert mode_of(f"folder/out{number}") == 0o640 and ACL not in os.listxattr(f"folder/out{number}")
 
 # This file's mode is 0640 too, but its group may not read it.
 os.setxattr("f", ACL, acl_for_reader(2222))
-run(f"{COMMANDS['f']} out f")
-assert os.getxattr("out", ACL) == acl_for_reader(2222)
+for command in COMPRESS:
+    run(f"{command} out f")
+    assert os.getxattr("out", ACL) == acl_for_reader(2222)
+
+    # A file that's already there keeps its own list.
+    os.setxattr("out", ACL, acl_for_reader(3333))
+    run(f"{command} out f")
+    assert os.getxattr("out", ACL) == acl_for_reader(3333)
+    os.remove("out")

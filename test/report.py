@@ -1,5 +1,5 @@
 #!/usr/bin/env python3
-"""Compares the built program's report in a file with what it prints on standard error."""
+"""Tries the built program's --report on odd names, on streams and with files that fail."""
 import os
 import random
 import subprocess
@@ -34,3 +34,36 @@ check_names([characters[at:at + 500] for at in range(0, len(characters), 500)])
 rng = random.Random(1)
 PIECES = ["\x1b[", "\x1b[", "\x1b", "m", "m", "31", *"0;:?[K\\é", '{"', "\x9b"]
 check_names(["".join(rng.choices(PIECES, k=rng.randint(1, 8))) for _ in range(5000)])
+
+
+def run(options):
+    command = f'"$PROGRAM" compress --flaws 1 layouts f {options}'
+    return subprocess.run(command, shell=True, capture_output=True, timeout=60)
+
+
+# A stream gets the same text, and a link stays a link.
+check_names(["x"])
+REPORT = Path("night").read_bytes()
+os.symlink("night", "link")
+os.symlink("/dev/stderr", "errors")
+for report in ["link", "/dev/stdout > night", "/dev/fd/3 3> night", "errors 2> night", "night 2>> night"]:
+    Path("night").write_text("yesterday" * 1000)
+    assert run(f"-o archive --report {report}").returncode == 0, report
+    assert Path("night").read_bytes() == REPORT and os.path.islink("link"), report
+
+assert run("-o archive --report /dev/stdout").stdout == REPORT
+
+# Where either can't be written, the other stays as it was, and no draft is left.
+for options, message in [
+    ("-o archive --report /dev/full", b'"/dev/full"'),
+    ("-o archive --report /dev/stdout > /dev/full", b"the disk is full"),
+    ("-o archive --report missing/night", b'"missing/night"'),
+    ("--report night > /dev/full", b"standard output"),
+]:
+    for name in ["archive", "night"]:
+        Path(name).write_text("yesterday")
+    before = sorted(os.listdir())
+    result = run(options)
+    assert result.returncode == 3 and message in result.stderr, result
+    assert Path("archive").read_text() == Path("night").read_text() == "yesterday", options
+    assert sorted(os.listdir()) == before, options
