@@ -37,6 +37,12 @@ Both commands read standard input if no file is named, and write to standard out
 
 `each` is bits per record, and the columns after it split that by model. `form` says whether a value repeats an earlier one, and which. `padding` covers a number's leading zeros too. `framing` is what's left of the archive: its copy of the layouts, its checksums and the ends of its blocks.
 
+To keep the report apart from a job's log, name a file for it:
+
+    ./overlaid compress --flaws 1 --report night.txt example/ledger.layouts ledger -o ledger.ovld
+
+The file gets exactly the text that standard error would, even with `-q`, and error messages still go to standard error. If the file can't be written, the exit code is 3. A run that fails leaves the last report in place, so check the exit code before you trust it.
+
 ## Flawed fields
 A field is *flawed* in a record if it holds what its kind doesn't allow, such as an invalid digit. By default that rules the layout out, and a record with a flaw in every layout is stored as plain bytes. `compress --flaws N`, for N from 0 to 32760, lets it take the cheapest layout in which it has at most N flawed fields, shared ones included. Its other fields are coded as usual, and a flawed value that keeps recurring costs almost nothing. A record that has no flaws in some layout always takes such a layout. `expand` needs no option, but builds from before `--flaws` refuse an archive that was made with N above 0.
 
@@ -64,9 +70,11 @@ With N above 0 the table has a last column, `flawed`, for the bits that spell a 
 ## Your files
 If the records come from a regular file, named or redirected, and its size or modification time changes while `compress` reads it, the run exits with 3. The `-o` file stays as it was, and `expand` refuses an archive that went to standard output. A change that keeps both the size and the time is missed, and a pipe isn't checked.
 
-If the output is the same regular file as an input, however either is named or redirected, the run exits with 2 before it writes. That includes `f > f`, though the shell has already emptied f. If standard error goes to an input, it exits with 2 and prints nothing.
+If the output or the report is the same regular file as an input, however either is named or redirected, the run exits with 2 before it writes. That includes `f > f`, though the shell has already emptied f. If standard error goes to an input, it exits with 2 and prints nothing. It also exits with 2 if the report would go where the archive does, unless that's /dev/null.
 
-A new `-o` file takes the read and write permissions and the group of the records or archive being read, whatever the umask. It gets 0600 if it can't take that group, or if the input isn't a regular file. An existing output keeps its own permissions, and a file that the shell makes for `>` gets the shell's.
+An `-o` archive and a `--report` file are both written in full before either replaces an old one, so a full disk changes neither. The archive then takes its name first. A kill or a failure between the two renames leaves the new archive beside the old report.
+
+A new `-o` or `--report` file takes the read and write permissions and the group of the records or archive being read, whatever the umask. It gets 0600 if it can't take that group, or if the input isn't a regular file. An existing one keeps its own permissions, and a file that the shell makes for `>` gets the shell's.
 
 Redirected files are found through /dev/stdin, /dev/stdout and /dev/stderr, so on Linux these guards need /proc.
 
@@ -138,7 +146,7 @@ Memory grows while each field collects its recent values, and stops at a limit t
 Checked at run time:
 - `expand` compares a CRC-32 of everything so far before it writes each block. That finds accidents. Someone who can change the checksums too can make a sound archive of other records.
 - `compress` stops if a block comes out longer than `expand` would accept.
-- Before a new `-o` file gets any bytes, its mode is read back. The run stops if that lets others read or write more than the input's does.
+- Before a new `-o` or `--report` file gets any bytes, its mode is read back. The run stops if that lets others read or write more than the input's does.
 
 Only tested, on examples, generated layouts and records, and simulated disk failures:
 - A whole file comes back byte for byte, with and without `--flaws`. The files are long enough to fill and replace a field's recent values, flawed ones too, and have all ten date formats. Archives that each version of the format wrote still expand.
@@ -151,10 +159,11 @@ Only tested, on examples, generated layouts and records, and simulated disk fail
 - Once the recent values have filled their slots, a file ten times as long takes no more memory, in whole runs of both commands, on files and on pipes.
 - The report's bits match the archive, and are charged to the right field and model.
 - The report names each flaw that was stored, with its count and its first record, and the lowest `--flaws` that leaves no whole record plain.
-- A run that fails leaves the file named by `-o` as it was.
+- A run that fails leaves the files named by `-o` and `--report` as they were, unless it fails after the archive's rename. Even then each is whole, and the report is only new if the archive is.
+- After a run that exits with 0, the `--report` file holds just what standard error would have had, whatever characters the layouts' names have, and the archive is the same as without it.
 - Records that change at any point of their reading are refused.
-- No output goes to a file that the run reads, by any name, link or redirection.
-- A new `-o` file takes its input's permissions, group and access list, and is never more open while it's written.
+- No output or report goes to a file that the run reads, nor a report to the archive, by any name, link or redirection.
+- A new `-o` or `--report` file takes its input's permissions, group and access list, and is never more open while it's written.
 
 ## The code
 Start at src/records.stet, which chooses a layout and codes a record. src/flaws.stet finds the layouts that a record may take, src/field_coder.stet keeps a field's flawed values apart from its sound ones, src/fields.stet codes either, src/clues.stet learns what gives the layout away, and src/model.stet holds the odds and prices trials. The archive's format is at the top of src/archive.stet. src/main.stet and src/outputs.stet guard the user's files. src/proofs/ has the longer proofs, and the terms that the claims use.
