@@ -118,30 +118,35 @@ With `--flaws 1`, both commands take about a quarter longer. A flawed record may
 Memory grows while each field collects its recent values, and stops at a limit that the layouts set, of up to about 350 KB a field. `--flaws` adds about 8 KB to a field, and room for its recent flawed values, which takes up to about 80 KB more. All fields share 8 MB for those values, though each keeps at least one. The ledger took about 10 MB, whether it was 500 KB or 5 GB long. A record that fits several layouts is priced in each, so many layouts that fit everything are slow.
 
 ## What's proved, and what isn't
-**Getting the file back.** These parts are proved, but the whole round trip is only tested.
+Each proof is about one step of the program. That the commands join those steps rightly, from your options and files to the output, is only tested.
+
+**Getting the file back.** These steps are proved, but the whole round trip is only tested.
 - In each layout, every byte of the record is in exactly one field. That those are the fields that you wrote is only tested.
 - A valid packed, zoned or binary number comes back exactly from its value and sign. That covers a field's last 15 digits, or 6 binary bytes. Any before those are coded as bytes.
-- A date that's given a day number comes back from it exactly.
+- A date that's stored as a day number comes back from it exactly.
 - What's set aside as a field's padding is all of its padding, and nothing else.
-- A value is only named by a slot of recent values if that slot holds it.
-- Whatever a model has learned, every nibble keeps a share of its odds, so nothing is ever too unusual to code.
-- The range coder reads back any run of shares that it wrote, carries included.
-- A reader that starts with the writer's odds gets back each nibble and plain byte, and learns the same things, if it asks in the same contexts. That the models of fields and records do ask in the same contexts, and put the nibbles together rightly, is only tested.
+- A search of a field's recent values never finds the wrong one.
+- No value is ever too unusual to code, whatever has been learned: each possible half byte always keeps some odds.
+- The range coder, which turns odds into the archive's bytes, reads back whatever it wrote.
+- Each half byte or plain byte is read back as it was written, as long as `expand` picks the same odds for it that `compress` did. Both then learn the same from it. That they do pick the same odds, and that the pieces are put together rightly, is only tested.
 
-**Choosing a layout.** These are proved.
+**Choosing a layout.** These are proved. N is the limit that `--flaws` sets.
 - A field fits exactly when the table of kinds above says so. src/kinds.stet states that table, and shares no code with the program's own check.
-- A whole record is stored as plain bytes exactly when it has more than N flaws in every layout.
-- No record takes a layout in which it has more than N flaws, nor one in which it has any if another has none.
-- Of the layouts that it may take, none has a lower price than the one that's taken, and none with the same price is likelier. A price here is for every field, flawed or not, though the program stops pricing a layout once it has lost. The claim leaves out a record that would crash the writer in some layout. It's only tested that a price is the bits that writing really takes, and that the record is then written.
+- A whole record is sent to be stored as plain bytes exactly when it has more than N flaws in every layout.
+- No record takes a layout in which it has more than N flaws. If it has no flaws in some layout, it takes such a layout.
+- Of the layouts that a record may take, it takes the one with the lowest price, and the likelier one in a tie. The price is for naming the layout and coding all of that layout's own fields, flawed or not. The proof assumes that pricing the record doesn't crash in any of those layouts.
 - Pricing a layout writes nothing, and changes nothing that has been learned or counted for the report.
 
-**The report on flaws.** These parts are proved, but the lines that are printed are only tested.
-- When a record's fields are written, it's counted once for each one that's flawed in it, and for no other. That's for fields that have a model for flaws. It's only tested that all that need one have it.
-- The step that raises the `--flaws` on the `Plain` line raises it just as far as one record needs, and never lowers it.
+It's only tested that a price is the bits that writing really takes, and that the record is then stored as was chosen. Nothing is proved about finding the field that gives the layout away.
 
-**Damage and memory.** These parts are proved.
-- No text crashes the reading of layouts, and no coded bytes crash the reading of one nibble or plain byte. That the rest of `expand` doesn't crash is only tested.
-- A field's recent values never outgrow their slots.
+**The report.** Only these two steps are proved. The bits, the record numbers and the printed lines are only tested.
+- A field's count of flaws goes up by one for each record that's written with a flaw there, and for no other. That holds for each field that's watched for flaws. It's only tested that `--flaws` watches every field that can have one.
+- For each plain record, the `--flaws` that the `Plain` line suggests is raised just as far as that record needs, and is never lowered.
+
+**Damage and memory.** Only these steps are proved. That the commands as a whole don't crash, and that their memory has a limit, is only tested.
+- No text crashes the parsing of layouts.
+- No damage to an archive crashes the reading of one half byte or plain byte.
+- A field's store of recent values never outgrows the size that it was given at the start.
 
 Checked at run time:
 - `expand` compares a CRC-32 of everything so far before it writes each block. That finds accidents. Someone who can change the checksums too can make a sound archive of other records.
@@ -154,7 +159,7 @@ Only tested, on examples, generated layouts and records, and simulated disk fail
 - With `--flaws 1`, the ledger's archive stays under 550,000 bytes with a bad digit in every twentieth record, and under 500,000 with every fee stale.
 - A long file of ASCII numbers that end in a letter or a brace comes within 2% of its size with zones 3 and 7.
 - The layout that's taken is the cheapest when the record is really written in each.
-- The field that gives the layout away is found, and its codes are learned, on generated sets of 200 codes.
+- The field that gives the layout away is found, and its codes are learned, on generated sets of 200 codes. Layouts that come in long runs aren't covered, and there a field that never changes can be named as the clue.
 - A damaged or incomplete archive is refused without a crash. So is one with right checksums and hostile sizes, layouts or coded bytes. The largest layouts that `expand` accepts unasked take under 1 GB before any records are read.
 - Once the recent values have filled their slots, a file ten times as long takes no more memory, in whole runs of both commands, on files and on pipes.
 - The report's bits match the archive, and are charged to the right field and model.
@@ -162,7 +167,7 @@ Only tested, on examples, generated layouts and records, and simulated disk fail
 - A run that fails leaves the files named by `-o` and `--report` as they were, unless it fails after the archive's rename. Even then each is whole, and the report is only new if the archive is.
 - After a run that exits with 0, the `--report` file holds just what standard error would have had, whatever characters the layouts' names have, and the archive is the same as without it.
 - Records that change at any point of their reading are refused.
-- No output or report goes to a file that the run reads, nor a report to the archive, by any name, link or redirection.
+- No output or report goes to a file that the run reads, nor a `--report` file to the archive, by any name, link or redirection. A report on standard error isn't checked against the archive, so `> archive 2>&1` spoils the archive and still exits with 0.
 - A new `-o` or `--report` file takes its input's permissions, group and access list, and is never more open while it's written.
 
 ## The code
