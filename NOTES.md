@@ -17,6 +17,7 @@
 11. With `--flaws 0`, the default, an archive is byte for byte what it was before there was such an option.
 12. A run with `--report FILE` that exits with 0 has left its whole report in FILE, and nothing else. That's exactly the text that standard error gets without the option.
 13. The archive is byte for byte the same with `--report` as without it. So a run whose report would go where its archive does is refused, unless that's /dev/null.
+14. A `compress` that exits with 0 has put nothing but the archive where the archive goes.
 
 ## Other rules that a user would notice
 - `expand` refuses very large layouts unless it's given `--large-layouts`, since a small forged archive could otherwise exhaust memory. README.md has the limits, which keep it near 1 GB, with or without flaws.
@@ -38,5 +39,7 @@
 - A new `-o` or `--report` file takes its input's access list, or has none, whatever its folder would hand down.
 - `--report` may name a pipe, a device or a stream such as /dev/stdout, as `-o` may. The report is then added to whatever that has already had, just before an `-o` archive takes its name.
 - On a disk that ignores case, new `-o` and `--report` files whose names differ only in case are found to be one after the archive is saved. The run exits with 2, and the archive stays.
+- `-o a 2> a` isn't refused. The archive replaces the file that standard error goes to, so it's sound, and the report is lost.
+- The system's other devices that keep nothing, such as /dev/zero, count as /dev/null.
 - If `--report` names the file that standard error goes to, a run that succeeds replaces that file.
 - If `expand` is writing to standard output when it meets damage, the blocks before the damage have already been written, and they're right.

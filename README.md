@@ -70,7 +70,9 @@ With N above 0 the table has a last column, `flawed`, for the bits that spell a 
 ## Your files
 If the records come from a regular file, named or redirected, and its size or modification time changes while `compress` reads it, the run exits with 3. The `-o` file stays as it was, and `expand` refuses an archive that went to standard output. A change that keeps both the size and the time is missed, and a pipe isn't checked.
 
-If the output or the report is the same regular file as an input, however either is named or redirected, the run exits with 2 before it writes. That includes `f > f`, though the shell has already emptied f. If standard error goes to an input, it exits with 2 and prints nothing. It also exits with 2 if the report would go where the archive does, unless that's /dev/null.
+If the output or the report is the same regular file as an input, however either is named or redirected, the run exits with 2 before it writes. That includes `f > f`, though the shell has already emptied f. If standard error goes to an input, it exits with 2 and prints nothing.
+
+`compress` also exits with 2, before it writes any of the archive, if the report would go into it, unless both go to /dev/null. That includes a report on standard error, as with `> archive 2>&1`, which is what `nohup` makes of `> archive`. The message is then in that file. Use `-o`, `-q` or `--report`. It can't see two pipes that other programs join later.
 
 An `-o` archive and a `--report` file are both written in full before either replaces an old one, so a full disk changes neither. The archive then takes its name first. A kill or a failure between the two renames leaves the new archive beside the old report.
 
@@ -167,7 +169,8 @@ Only tested, on examples, generated layouts and records, and simulated disk fail
 - A run that fails leaves the files named by `-o` and `--report` as they were, unless it fails after the archive's rename. Even then each is whole, and the report is only new if the archive is.
 - After a run that exits with 0, the `--report` file holds just what standard error would have had, whatever characters the layouts' names have, and the archive is the same as without it.
 - Records that change at any point of their reading are refused.
-- No output or report goes to a file that the run reads, nor a `--report` file to the archive, by any name, link or redirection. A report on standard error isn't checked against the archive, so `> archive 2>&1` spoils the archive and still exits with 0.
+- No output or report goes to a file that the run reads, nor a `--report` file to the archive, by any name, link or redirection.
+- After a `compress` that exits with 0, the file, pipe, socket or terminal that got the archive has got nothing else, wherever standard error went.
 - A new `-o` or `--report` file takes its input's permissions, group and access list, and is never more open while it's written.
 
 ## The code

@@ -49,6 +49,7 @@ Expand is cli.Cli { input as "ARCHIVE", output as "-o --output FILE" }
 table Refusal      | message: Str {
   output_is_input  | "the output would replace a file that's being read"
   report_is_output | "the report and the archive can't go to the same file"
+  stderr_is_output | "the report would spoil the archive, as standard error goes there too. Use -o, -q or --report"
   terminal         | "an archive can't be shown on a terminal, so name a file with -o"
 }
 
@@ -75,6 +76,7 @@ fn compress(options: Compress) {
       refuse_to_share(path, options.output?.path())
     })
   } else {
+    if not options.quiet { refuse_to_print_on(options.output?.path()) }
     text = write_archive(options, layouts_text, input, _ => {})
     if not options.quiet { io.print_error(text) }
   }
@@ -131,14 +133,33 @@ fn refuse_to_write_on(inputs: [cli.File?], output: cli.File?) {
 
 // Even a pipe or a device can't take both the report and the archive, unless it drops them.
 fn refuse_to_share(report: Path, output: Path?) {
-  if report.display() == "/dev/null" { return }
   is_clash = if output is some(named) and io.stat(named) is none and io.stat(report) is none {
     is_same_new_name(report, named)
   } else {
     io.is_same_file(report, output else "/dev/stdout")
   }
 
-  if is_clash { fail Refusal.report_is_output }
+  if is_clash and not keeps_nothing(report) { fail Refusal.report_is_output }
+}
+
+// The same goes for a report on standard error.
+fn refuse_to_print_on(output: Path?) {
+  is_clash = io.is_same_file(output else "/dev/stdout", "/dev/stderr")
+    or (output?.display() == "/dev/tty" and Terminal.is_terminal(:error))
+
+  if not is_clash or keeps_nothing("/dev/stderr") { return }
+
+  // A file that `-o` names is replaced, so the report would only be added to the old one.
+  if output is some(named) and not is_stream(named) { return }
+  fail Refusal.stderr_is_output
+}
+
+// Whether `path` leads to /dev/null or another of its driver's devices, such as /dev/zero. A tape
+// or a terminal is a device too, but isn't one of those.
+fn keeps_nothing(path: Path) -> Bool {
+  found = file_details.metadata(path, follow: true) else return false
+  found.kind is :char_device
+    and found.major == file_details.metadata("/dev/null", follow: true)?.major
 }
 
 fn is_same_new_name(first: Path, second: Path) -> Bool {

@@ -128,7 +128,11 @@ for output, report in itertools.product(NEW, NEW):
 check_not_shared("--report /dev/stdout")
 check_not_shared("-o /dev/stderr --report /dev/fd/2")
 check_not_shared("-o pipe --report pipe")
-for options in ["-o /dev/null --report /dev/null", "--report /dev/null > /dev/null"]:
+for options in [
+    "-o /dev/null --report /dev/null",
+    "--report /dev/null > /dev/null",
+    "--report /dev/stderr > /dev/null 2>&1",
+]:
     assert run(f"compress layouts f {options}").returncode == 0, options
 
 # Nor does a report on standard error go into the archive.
