@@ -177,6 +177,66 @@ test "the report ends with the plain records, and the --flaws that would leave n
   })
 }
 
+test "the report says which other layouts the records could be" with scenarios {
+  (described, records, options, line) = each(
+    (
+      "record 6 ascii\nlayout pay\namount zoned 4\nfee zoned 2\nlayout note\nwords text 6\n",
+      "HELLO 001205001305BYE   ",
+      "",
+      "Could be layout note: 2 records, first in record 2.",
+    ),
+    (
+      "record 6 ascii\nlayout pay\namount zoned 2\nfee zoned 2\ntax zoned 2\n"
+        + "layout note\nwords text 6\n",
+      "HELLO HELLO 1205\t0\t20510\t2\t510",
+      "--flaws 3",
+      "Could be layout pay: 2 records, first in record 3, with flaws in amount, tax.",
+    ),
+  )
+
+  with_tool(() => { expect report_on(described, records, options).has(line) })
+}
+
+test "the layouts that records could be come between the flawed fields and the plain records"
+    with scenarios {
+  report = """
+    field             bytes  records   bits    each   form  padding  sign  date  digits   text  rubbish  flawed
+    shared                         5     62   12.41
+      branch              2              62   12.41   6.30     0.56  0.80          0.66                    4.08
+    layout customer                2     97   48.55
+      name                4               8    4.00   4.00
+      born                4              89   44.54  15.00                                                29.54
+    layout memo                    3    175   58.23
+      words               8             175   58.23   2.28     3.37                      52.58
+    choice of layout               6     24    4.08
+    plain bytes                    1     80   80.00
+    framing                           1,234
+    total                          6  1,672  278.67
+
+    60 bytes became 209 bytes.
+    No field was a clearly better clue to a record's layout than the layout before it.
+    Flawed field born of layout customer (bytes 7-10): 2 records, first in record 3.
+    Flawed shared field branch (bytes 1-2): 1 record, first in record 5.
+    Could be layout customer: 1 record, first in record 5.
+    Could be layout memo: 2 records, first in record 3, with flaws in words.
+    Plain: 1 record, first in record 6. With --flaws 2 there would be none.
+    """
+
+  records = "01CALL ANN01CALL BOB01CALL\t98001CALL\t975?1BOB 1975?1\tOB 19X5"
+  with_tool(() => {
+    write_file(
+      "layouts",
+      "record 10 ascii\nbranch zoned 2\nlayout customer\nname text 4\nborn zoned 4\n"
+        + "layout memo\nwords text 8\n",
+    )
+    write_file("in", records)
+    expect run_command("compress --flaws 1 layouts in -o archive --report night")
+      == CommandResult {}
+    expect read_file("night") == "{report}\n"
+    expect run_command("expand archive") == CommandResult { stdout: records }
+  })
+}
+
 test "--flaws takes only a whole number from 0 to 32760" with scenarios {
   with_tool(() => {
     for number in [

@@ -12,13 +12,13 @@ def run(*command, given=None):
     return subprocess.run(command, input=given, capture_output=True, check=True)
 
 
-def compress(records, flaws):
-    """Checks that the records come back. Returns the size, and the lines on flaws and plain bytes."""
+def compress(records, flaws, starts=("Flawed ", "Plain: ")):
+    """Checks that the records come back. Returns the size, and the report's lines that start so."""
     ledger = b"".join(records)
     made = run(PROGRAM, "compress", "--flaws", str(flaws), f"{EXAMPLE}/ledger.layouts", given=ledger)
     assert run(PROGRAM, "expand", given=made.stdout).stdout == ledger
     lines = made.stderr.decode().splitlines()
-    return len(made.stdout), [line for line in lines if line.startswith(("Flawed ", "Plain: "))]
+    return len(made.stdout), [line for line in lines if line.startswith(starts)]
 
 
 def tally(records, condition):
@@ -61,3 +61,18 @@ assert size <= 500_000 and lines == [
 for flaws in [2, 32760]:
     size, lines = compress(stale, flaws)
     assert size <= 500_000 and lines == [FEE + tally(stale, is_payment), ACCOUNT + spoiled], (size, lines)
+
+
+def is_customer(record):
+    return record[18:20] == "CU".encode("cp037")
+
+
+# These customers are all stored as flawed memos, so only this line can name their field.
+unborn = [r[:89] + b"\x05" + r[90:] if is_customer(r) else r for r in as_made]
+_, lines = compress(unborn, 2, "Could be layout customer")
+assert lines == ["Could be layout customer: 14,953 records, first in record 1, with flaws in born."], lines
+
+# From this record on, the memos take all of the customers, though nothing is flawed.
+late = as_made[10_000:]
+_, lines = compress(late, 0, "Could be layout customer")
+assert lines == ["Could be layout customer: " + tally(late, lambda r: is_customer(r) and not has_bad_account(r))], lines
