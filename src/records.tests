@@ -283,6 +283,39 @@ test "the report has each flaw of each record in the layout that it took, and no
   }
 }
 
+test "the report names each other layout in which a record has no more flaws, and no others" (
+  seed: u64,
+) {
+  var rng = random.new(seed), schema = made_up.schema(edit rng)
+  for edit layout in schema.layouts {
+    for edit field in layout.fields { field.name = "at{field.start}" }
+  }
+
+  var compressor = Compressor(schema, small_room(edit rng)), expected = List<Text>()
+  records = made_up.records(edit rng, schema, rng.below(200))
+  taken = records.map(record => compressor.write(record))
+  flaw_counts = records.map(record => made_up.flaw_counts(schema, record))
+  for index, layout in schema.layouts {
+    doubtful = List.filled_by(records.size, at => at).filter(at => {
+      taken[at] is some(own) and own != index and flaw_counts[at][index] <= flaw_counts[at][own]
+    })
+
+    first = doubtful.first() else continue
+    names = layout.fields
+      .filter(field => {
+        doubtful.any(at => not made_up.looks_fitting(field, schema.charset, records[at]))
+      })
+      .map(field => field.name)
+
+    count = doubtful.size.with_noun("record", "records")
+    ending = if names.is_empty() { "" } else { ", with flaws in {names.join(", ")}" }
+    expected.push("Could be layout {layout.name}: {count}, first in record {first + 1}{ending}.")
+  }
+
+  text = compressor.report(0).text()
+  expect text.lines().filter(line => line.starts_with("Could ")).join("\n") == expected.join("\n")
+}
+
 // A part of a record that's made at random, and the bits that it holds.
 table Noise | field: Size | part: report.Part | bits: F64 {
   sign      | 0           | :sign             | 2.0
