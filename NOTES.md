@@ -18,6 +18,7 @@
 12. A run with `--report FILE` that exits with 0 has left its whole report in FILE, and nothing else. That's exactly the text that standard error gets without the option.
 13. The archive is byte for byte the same with `--report` as without it. So a run whose report would go where its archive does is refused, unless that's /dev/null.
 14. A `compress` that exits with 0 has put nothing but the archive where the archive goes.
+15. The report says so whenever a record could be another layout, and only then. A record that took a layout could be each other one in which it has no more flaws, and a plain record could be none.
 
 ## Other rules that a user would notice
 - `expand` refuses very large layouts unless it's given `--large-layouts`, since a small forged archive could otherwise exhaust memory. README.md has the limits, which keep it near 1 GB, with or without flaws.

@@ -33,6 +33,8 @@ Both commands read standard input if no file is named, and write to standard out
 
     10,000,000 bytes became 481,542 bytes.
     The best clue to a record's layout is its field record-type.
+    Could be layout customer: 4,973 records, first in record 3.
+    Could be layout memo: 9,966 records, first in record 1.
     Plain: 101 records, first in record 3,037. With --flaws 1 there would be none.
 
 `each` is bits per record, and the columns after it split that by model. `form` says whether a value repeats an earlier one, and which. `padding` covers a number's leading zeros too. `framing` is what's left of the archive: its copy of the layouts, its checksums and the ends of its blocks.
@@ -54,7 +56,7 @@ Run it again with that number:
 
     ./overlaid compress --flaws 2 example/ledger.layouts ledger -o ledger.ovld
 
-The archive is now 468,238 bytes, and the report ends with each flawed field, the commonest first:
+The archive is now 468,238 bytes, and the report lists each flawed field, the commonest first:
 
     Flawed field fee of layout payment (bytes 32-34): 69,960 records, first in record 2.
     Flawed shared field account (bytes 13-18): 101 records, first in record 3,037.
@@ -63,9 +65,19 @@ The table shows 69,960 payments, so the fee is flawed in all of them, and it's t
 
     od -A n -t x1 -j $(( (2 - 1) * 100 + 32 - 1 )) -N 3 ledger
 
-A flaw is reported in the layout that the record took, which may not be the one that its author meant. A record that fits some other layout has no flaws at all, so look at the layouts' counts too.
+A flaw is reported in the layout that the record took, which may not be the one that its author meant. A record that fits some other layout has no flaws at all, so read the `Could be` lines too.
 
 With N above 0 the table has a last column, `flawed`, for the bits that spell a flawed value or refer to an earlier one. Those that say whether a value is flawed are in `form`.
+
+## Records that could be another layout
+The bytes can't always settle a record's layout. A record that took one *could be* each other layout in which it has no more flaws, and a plain record could be none. With any `--flaws`, the report has a line for each layout that some record could be. Say that the first byte of every customer's `born` is damaged. With `--flaws 2` they're all stored as flawed memos, and the report has these lines among others:
+
+    Flawed field words of layout memo (bytes 26-100): 9,977 records, first in record 1.
+    Could be layout customer: 14,953 records, first in record 1, with flaws in born.
+
+The ending names that layout's own fields, not shared ones, that are flawed in any of those records. It's left out if there are none.
+
+These lines show doubt, and don't settle it. The 14,953 include all the real memos, which fit the customer's layout too, and even the sound ledger has such lines, though each record there took the right layout. So where there's one, don't rely on the layouts' counts or the `Flawed` lines until you've looked at the records. Nor is there a line if a record has more flaws in the layout that its author meant than in the one that it took.
 
 ## Your files
 If the records come from a regular file, named or redirected, and its size or modification time changes while `compress` reads it, the run exits with 3. The `-o` file stays as it was, and `expand` refuses an archive that went to standard output. A change that keeps both the size and the time is missed, and a pipe isn't checked.
@@ -166,6 +178,7 @@ Only tested, on examples, generated layouts and records, and simulated disk fail
 - Once the recent values have filled their slots, a file ten times as long takes no more memory, in whole runs of both commands, on files and on pipes.
 - The report's bits match the archive, and are charged to the right field and model.
 - The report names each flaw that was stored, with its count and its first record, and the lowest `--flaws` that leaves no whole record plain.
+- It has a `Could be` line for just the layouts that some record could be, with the right count, first record and fields.
 - A run that fails leaves the files named by `-o` and `--report` as they were, unless it fails after the archive's rename. Even then each is whole, and the report is only new if the archive is.
 - After a run that exits with 0, the `--report` file holds just what standard error would have had, whatever characters the layouts' names have, and the archive is the same as without it.
 - Records that change at any point of their reading are refused.
@@ -174,4 +187,4 @@ Only tested, on examples, generated layouts and records, and simulated disk fail
 - A new `-o` or `--report` file takes its input's permissions, group and access list, and is never more open while it's written.
 
 ## The code
-Start at src/records.stet, which chooses a layout and codes a record. src/flaws.stet finds the layouts that a record may take, src/field_coder.stet keeps a field's flawed values apart from its sound ones, src/fields.stet codes either, src/clues.stet learns what gives the layout away, and src/model.stet holds the odds and prices trials. The archive's format is at the top of src/archive.stet. src/main.stet and src/outputs.stet guard the user's files. src/proofs/ has the longer proofs, and the terms that the claims use.
+Start at src/records.stet, which chooses a layout and codes a record. src/flaws.stet finds the layouts that a record may take, src/field_coder.stet keeps a field's flawed values apart from its sound ones, src/fields.stet codes either, src/clues.stet learns what gives the layout away, src/doubts.stet counts the other layouts that a record could be, and src/model.stet holds the odds and prices trials. The archive's format is at the top of src/archive.stet. src/main.stet and src/outputs.stet guard the user's files. src/proofs/ has the longer proofs, and the terms that the claims use.

@@ -40,15 +40,22 @@ fn find_within(schema: Schema, record: [u8], limit: Size, edit found: List<Size>
   }
 }
 
-// Lists the layouts that the record may take.
-pub fn find_fitting(schema: Schema, record: [u8], max_flaws: MaxFlaws, edit fitting: List<Size>) {
+// Lists the layouts that the record may take, and returns the limit on its flaws in those.
+pub fn find_fitting(
+  schema: Schema,
+  record: [u8],
+  max_flaws: MaxFlaws,
+  edit fitting: List<Size>,
+) -> Size {
   claim every index in fitting { may_take(schema, index, record, max_flaws) }
   claim every index in 0..schema.layouts.size {
     if may_take(schema, index, record, max_flaws) { fitting.has(index) }
   }
 
   find_within(schema, record, 0, edit fitting)
-  if fitting.is_empty() and max_flaws > 0 { find_within(schema, record, max_flaws, edit fitting) }
+  if not fitting.is_empty() or max_flaws == 0 { return 0 }
+  find_within(schema, record, max_flaws, edit fitting)
+  max_flaws
 }
 
 // Returns the lowest limit, from `at_least` up, that lets the record take some layout.
@@ -70,7 +77,7 @@ pub fn limit_needed(schema: Schema, record: [u8], at_least: Size) -> Size {
   in_shared + (counts.min() else panic("there's always a layout"))
 }
 
-inline fn count_all_flaws(run: [Field], charset: Charset, record: [u8]) -> Size {
+pub inline fn count_all_flaws(run: [Field], charset: Charset, record: [u8]) -> Size {
   claim result == flaws_among(run, charset, record)
 
   run.count(field => not fields.fits(field, charset, record))

@@ -6,6 +6,7 @@ part proofs/records
 
 import ./choice { ChoiceModel }
 import ./clues { ClueFinder }
+import ./doubts { Doubt }
 import ./field_coder { Coding, FieldCoder }
 import ./flaws { MaxFlaws }
 import ./kinds { can_represent, is_within }
@@ -193,6 +194,8 @@ pub type Compressor {
   record_number: Int = 0,
   // How many records have taken each layout.
   counts: List<Int>,
+  // For each layout, the records that took another but could be that one.
+  doubts: List<Doubt>,
   // The records that have taken none, and the lowest `max_flaws` that would have let them all.
   plain: Tally = Tally {},
   flaws_needed: Size = 0,
@@ -207,6 +210,7 @@ pub fn Compressor.new(take schema: Schema, room: Room = Room {}) -> Compressor {
   counts = List.filled(schema.layouts.size, 0)
   Compressor {
     counts,
+    doubts: schema.layouts.map(layout => Doubt(layout)),
     finder: ClueFinder(schema.shared_fields),
     schema,
     max_flaws: room.max_flaws,
@@ -255,7 +259,7 @@ simd fn Compressor.write(edit self, record: [u8]) -> Size? {
   }
 
   @record_number += 1
-  flaws.find_fitting(@schema, record, @max_flaws, edit @fitting)
+  limit = flaws.find_fitting(@schema, record, @max_flaws, edit @fitting)
   if @fitting.is_empty() {
     @write_plain(record)
     return none
@@ -265,6 +269,7 @@ simd fn Compressor.write(edit self, record: [u8]) -> Size? {
   @write_shared(record)
   layout = @state.cheapest(edit @writer, edit @fitting, record)
   @write_layout(record, layout)
+  doubts.count(edit @doubts, @schema, record, @record_number, layout, @fitting, limit)
   layout
 }
 
@@ -299,7 +304,11 @@ simd fn Compressor.write_layout(edit self, record: [u8], layout: Size) {
 pub fn Compressor.report(self, archive_size: Int) -> Report {
   var sections: List<Section> = [@section("shared", @counts.sum(), @state.shared_fields)]
   for index, layout in @schema.layouts {
-    sections.push(@section("layout {layout.name}", @counts[index], @state.layouts[index]))
+    sections.push(Section {
+      ..@section("layout {layout.name}", @counts[index], @state.layouts[index]),
+      could_be: @doubts[index].tally,
+      could_be_flawed: @doubts[index].flawed_names(layout),
+    })
   }
 
   clue: Text? = match @state.choice.current_clue() {

@@ -26,7 +26,15 @@ fn Tally.text(self) -> Text {
 pub data FieldCost { name: Text, start: Size, size: Size, bits: Bits, flawed: Tally = Tally {} }
 
 // The shared fields, or a layout's.
-pub data Section { name: Text, records: Int, fields: List<FieldCost> }
+pub data Section {
+  name: Text,
+  records: Int,
+  fields: List<FieldCost>,
+  // The records that took another layout but could be this one, and its fields that are flawed in
+  // any of them.
+  could_be: Tally = Tally {},
+  could_be_flawed: List<Text> = [],
+}
 
 pub fn Section.bits(self) -> F64 { @fields.sum(field => field.bits.total()) }
 
@@ -99,6 +107,7 @@ fn Report.closing_lines(self) -> List<Text> {
   }
 
   lines.append(@flaw_lines())
+  lines.append(@sections.filter_map(section => section.doubt_line()))
   if @plain.records > 0 {
     lines.push("Plain: {@plain.text()}. With --flaws {@flaws_needed} there would be none.")
   }
@@ -124,6 +133,17 @@ fn Report.flaw_lines(self) -> List<Text> {
   }
 
   lines.sorted_by(line => -line.0).map(line => line.1)
+}
+
+fn Section.doubt_line(self) -> Text? {
+  if @could_be.records == 0 { return none }
+  ending = if @could_be_flawed.is_empty() {
+    ""
+  } else {
+    ", with flaws in {@could_be_flawed.join(", ")}"
+  }
+
+  "Could be {@name}: {@could_be.text()}{ending}."
 }
 
 fn summary_row(name: Str, records: Int, bits: F64) -> List<Text> {

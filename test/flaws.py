@@ -72,7 +72,12 @@ unborn = [r[:89] + b"\x05" + r[90:] if is_customer(r) else r for r in as_made]
 _, lines = compress(unborn, 2, "Could be layout customer")
 assert lines == ["Could be layout customer: 14,953 records, first in record 1, with flaws in born."], lines
 
-# From this record on, the memos take all of the customers, though nothing is flawed.
+
+def is_sound_customer_or_memo(record):
+    return record[18:20].decode("cp037") in ["CU", "MM"] and not has_bad_account(record)
+
+
+# From this record on, the memos take all of the customers. Real memos fit that layout too.
 late = as_made[10_000:]
 _, lines = compress(late, 0, "Could be layout customer")
-assert lines == ["Could be layout customer: " + tally(late, lambda r: is_customer(r) and not has_bad_account(r))], lines
+assert lines == ["Could be layout customer: " + tally(late, is_sound_customer_or_memo)], lines
