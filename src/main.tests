@@ -365,6 +365,16 @@ test "a new output is private if it can't take its input's group" with scenarios
   })
 }
 
+test "read-only records don't stop the job on its second night" with scenarios {
+  with_tool(() => {
+    share_inputs(0o444, 5)
+    main_host().edit_disk(disk => { (disk.user, disk.group) = (5, 5) })
+    for day in ["mon", "tue", "mon"] {
+      expect run_command("compress layouts in -o {day} --report night.txt") == CommandResult {}
+    }
+  })
+}
+
 test "a disk that ignores modes only gets a file that's no more open than its input"
     with scenarios {
   command = each_maker()
