@@ -375,6 +375,20 @@ test "read-only records don't stop the job on its second night" with scenarios {
   })
 }
 
+test "whoever makes a file can read it and save to it again, and others gain nothing" (
+  mode: Permissions,
+) with scenarios {
+  command = each_maker()
+  with_tool(() => {
+    share_inputs(mode, 5)
+    main_host().edit_disk(disk => { (disk.user, disk.group) = (5, 5) })
+    for _ in 0..2 {
+      expect run_command(command).exit_code == 0
+      expect access_to_output() == [(0o600 | (mode & 0o066), 5)]
+    }
+  })
+}
+
 test "a disk that ignores modes only gets a file that's no more open than its input"
     with scenarios {
   command = each_maker()

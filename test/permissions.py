@@ -56,7 +56,7 @@ for (way, is_regular), (name, command), _ in itertools.product(WAYS.items(), COM
 
     run(line, umask)
     made = (mode_of("out"), os.stat("out").st_gid)
-    assert made == ((mode & 0o666, group) if is_regular else (0o600, os.getegid())), (case, made)
+    assert made == ((0o600 | mode & 0o066, group) if is_regular else (0o600, os.getegid())), (case, made)
     assert os.stat("out").st_uid == os.geteuid(), case
 
     # Now the output exists.
@@ -78,9 +78,9 @@ for output in ["new/", "missing/out", "/dev/overlaid-test"]:
 ACL = "system.posix_acl_access"
 
 
-def acl_for_reader(user):
-    """Linux's form of: the owner may read and write, that user may read, and nobody else may."""
-    entries = [(0x01, 6, -1), (0x02, 4, user), (0x04, 0, -1), (0x10, 4, -1), (0x20, 0, -1)]
+def acl_for_reader(user, owner=6):
+    """Linux's form of: the owner has these rights, that user may read, and nobody else may."""
+    entries = [(0x01, owner, -1), (0x02, 4, user), (0x04, 0, -1), (0x10, 4, -1), (0x20, 0, -1)]
     return struct.pack("<I", 2) + b"".join(struct.pack("<HHi", *entry) for entry in entries)
 
 
@@ -99,9 +99,9 @@ for number, command in enumerate(COMPRESS):
         run(f"{command} folder/out{number} f")
         assert mode_of(f"folder/out{number}") == 0o640 and ACL not in os.listxattr(f"folder/out{number}")
 
-# This file's mode is 0640 too, but its group may not read it.
-os.setxattr("f", ACL, acl_for_reader(2222))
-for command in COMPRESS:
+# This file's mode is 0640 too, or 0440, but its group may not read it.
+for owner, command in itertools.product([6, 4], COMPRESS):
+    os.setxattr("f", ACL, acl_for_reader(2222, owner))
     run(f"{command} out f")
     assert os.getxattr("out", ACL) == acl_for_reader(2222)
 
