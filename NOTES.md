@@ -13,7 +13,7 @@
 7. A run that fails or is refused leaves my files as they were.
 8. `compress` never finishes an archive of a regular file whose size or modification time changed between its opening and the end of its reading.
 9. A run never writes its output or its report over or onto a file that it reads, however either is named or redirected.
-10. A new `-o` or `--report` file never gives other users a permission that its input doesn't, even while it's being written. So on a disk that ignores modes, such as FAT, a run whose file would be more open than its input exits with 3.
+10. A new `-o` or `--report` file lets its owner read and write it. It never gives other users a permission that its input doesn't, even while it's being written. So on a disk that ignores modes, such as FAT, a run whose file would be more open than its input exits with 3.
 11. With `--flaws 0`, the default, an archive is byte for byte what it was before there was such an option.
 12. A run with `--report FILE` that exits with 0 has left its whole report in FILE, and nothing else. That's exactly the text that standard error gets without the option.
 13. The archive is byte for byte the same with `--report` as without it. So a run whose report would go where its archive does is refused, unless that's /dev/null.

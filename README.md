@@ -88,7 +88,7 @@ If the output or the report is the same regular file as an input, however either
 
 An `-o` archive and a `--report` file are both written in full before either replaces an old one, so a full disk changes neither. The archive then takes its name first. A kill or a failure between the two renames leaves the new archive beside the old report.
 
-A new `-o` or `--report` file takes the read and write permissions and the group of the records or archive being read, whatever the umask. It gets 0600 if it can't take that group, or if the input isn't a regular file. An existing one keeps its own permissions, and a file that the shell makes for `>` gets the shell's.
+A new `-o` or `--report` file takes the read and write permissions and the group of the records or archive being read, whatever the umask, except that its owner may always read and write it. It gets 0600 if it can't take that group, or if the input isn't a regular file. An existing one keeps its own permissions, so only root can replace one that's read-only. A file that the shell makes for `>` gets the shell's.
 
 Redirected files are found through /dev/stdin, /dev/stdout and /dev/stderr, so on Linux these guards need /proc.
 
@@ -184,7 +184,7 @@ Only tested, on examples, generated layouts and records, and simulated disk fail
 - Records that change at any point of their reading are refused.
 - No output or report goes to a file that the run reads, nor a `--report` file to the archive, by any name, link or redirection.
 - After a `compress` that exits with 0, the file, pipe, socket or terminal that got the archive has got nothing else, wherever standard error went.
-- A new `-o` or `--report` file takes its input's permissions, group and access list, and is never more open while it's written.
+- A new `-o` or `--report` file takes its input's permissions, group and access list, and is never more open to others while it's written. Its owner can read it, and save to it again.
 
 ## The code
 Start at src/records.stet, which chooses a layout and codes a record. src/flaws.stet finds the layouts that a record may take, src/field_coder.stet keeps a field's flawed values apart from its sound ones, src/fields.stet codes either, src/clues.stet learns what gives the layout away, src/doubts.stet counts the other layouts that a record could be, and src/model.stet holds the odds and prices trials. The archive's format is at the top of src/archive.stet. src/main.stet and src/outputs.stet guard the user's files. src/proofs/ has the longer proofs, and the terms that the claims use.

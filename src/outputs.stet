@@ -124,8 +124,10 @@ fn Input.give_permissions(self, draft: OpenFile) {
     false
   }
 
-  // The umask may have narrowed a private draft, and a copy by root changes its owner.
-  file_details.set_metadata(draft, mode: if is_copied { none } else { private_mode }, user: owner)
+  // Its owner may always read and write it, whatever the input's mode or the umask. A copy by root
+  // has changed that owner.
+  copied_mode = if is_copied { file_details.metadata_of(draft).mode } else { 0 }
+  file_details.set_metadata(draft, mode: copied_mode | private_mode, user: owner)
 
   made = file_details.metadata_of(draft)
   if made.mode & 0o066 & ~@widest_mode_for(made.group) != 0 { fail OutputTooOpen {} }
