@@ -1,5 +1,6 @@
 #!/usr/bin/env python3
 """Saves an archive and a report among other people's files. A run must change both or neither."""
+import itertools
 import os
 import shutil
 import subprocess
@@ -50,3 +51,36 @@ def saves_both(rights, archive, report):
 make_folder(0o1777, COLLEAGUE, (0o666, COLLEAGUE))
 saves_both(ORDINARY, "mine", "d/x")
 assert os.listdir("d") == ["x"]
+
+# Root may also lack just the right to replace such a file, or just the right to give one away.
+RIGHTS = [[], ORDINARY, ["setpriv", "--bounding-set=-fowner"], ["setpriv", "--bounding-set=-chown"]]
+OWNERS = [0, COLLEAGUE]
+OLD_FILES = [None, *itertools.product([0o666, 0o644, 0o444, 0o222], OWNERS)]
+NAMES = [("mine", "d/x"), ("mine", "link"), ("d/x", "mine")]
+os.symlink("d/x", "link")
+
+for case in itertools.product(RIGHTS, [0o777, 0o1777, 0o1755, 0o1333], OWNERS, OLD_FILES, NAMES):
+    rights, mode, owner, old_file, names = case
+    make_folder(mode, owner, old_file)
+    is_saved = saves_both(rights, *names)
+
+    # Stet itself refuses a stranger's file in a sticky folder that all may write, as it may be planted.
+    is_theirs = old_file is not None and old_file[1] == COLLEAGUE
+    if is_theirs and owner != COLLEAGUE and mode & 0o1002 == 0o1002:
+        continue
+
+    # Otherwise the run isn't refused where nothing is in its way.
+    is_open = (owner == 0 or mode & 0o002) and mode & 0o400 and (old_file is None or old_file[0] == 0o666)
+    is_guarded = is_theirs and owner == COLLEAGUE and mode & 0o1000
+    assert is_saved or not (rights == [] or (rights == ORDINARY and is_open and not is_guarded)), case
+
+# Not even root may replace a file that's append-only or immutable, or one in such a folder.
+for flag, name, names in itertools.product("ai", ["d/x", "d"], NAMES):
+    make_folder(0o777, 0, (0o666, 0))
+    if not shutil.which("chattr") or subprocess.run(["chattr", f"+{flag}", name]).returncode:
+        print("these flags can't be set here")
+        break
+    try:
+        assert not saves_both([], *names)
+    finally:
+        subprocess.run(["chattr", f"-{flag}", name], check=True)
