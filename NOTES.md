@@ -1,7 +1,7 @@
 # Notes
 
 ## Open questions
-- Rule 7 and `--report`: no system call replaces two files at once. Both are written in full and synced before either takes its name, so a full disk or a failed write changes neither. The archive takes its name first. If the report's rename then fails, as for a file that's mounted by itself, the run exits with 3 and leaves the whole new archive beside the old report. Is that acceptable? Undoing it would need a spare copy of the old archive, and access to the rest of its folder.
+None.
 
 ## Rules that must always hold
 1. I get my file back byte for byte, whatever is in it: invalid digits, unusual signs, rubbish in unused space, or a last record that's cut short. That holds whatever `--flaws` is. Archives of earlier versions still expand.
@@ -10,7 +10,7 @@
 4. A damaged or incomplete archive is refused. It never gives me wrong records, and never crashes the program.
 5. Memory has a limit that the layouts set, however long the file is.
 6. The report tells the truth: its bits add up to the archive's size, each is charged to the field that spent it, and it names exactly the flaws that were stored. It never shows what a field holds.
-7. A run that fails or is refused leaves my files as they were.
+7. A run that fails or is refused leaves my files as they were. No system call replaces two files at once, so a kill between the archive's rename and the report's, or a failure there that can't be foreseen, may leave the whole new archive beside the old report.
 8. `compress` never finishes an archive of a regular file whose size or modification time changed between its opening and the end of its reading.
 9. A run never writes its output or its report over or onto a file that it reads, however either is named or redirected.
 10. A new `-o` or `--report` file lets its owner read and write it. It never gives other users a permission that its input doesn't, even while it's being written. So on a disk that ignores modes, such as FAT, a run whose file would be more open than its input exits with 3.

@@ -5,6 +5,8 @@ import server/scenarios {
   run_command, wait, write_file,
 }
 import sim
+import system { FakeDisk }
+import unix { FileIdentity }
 
 const layouts_text = """
   record 8 ascii
@@ -650,6 +652,25 @@ test "a failed sync of either file leaves both as they were" with scenarios {
     expect (result.exit_code, archive, report) == (3, :before, :before)
     expect result.stderr.contains(if good_syncs == 0 { `"logs/night"` } else { `"out"` })
   })
+}
+
+test "a report that's mounted by itself is refused before any work is done"
+    with Fs, Disk, FileInfo, FileControl = FakeDisk.new() {
+  Fs.files["night"] = []
+  for mount in [1, 2, 2, 2] {
+    FileInfo.id_of.answer_next(:ok(FileIdentity { mount, created: none }))
+  }
+
+  input_file = Input { is_named: false, file: none, at_opening: none }
+  expect with_report_file(
+    "night",
+    input_file,
+    _ => panic("the archive would be replaced"),
+  ) fails io.Error { reason: :busy, .. }
+
+  // Now it's on the same mount as its folder.
+  with_report_file("night", input_file, keep => keep("tonight"))
+  expect io.read_text("night") == "tonight"
 }
 
 test "whichever call fails, a report is whole, and is only new if its archive is" with scenarios {

@@ -58,6 +58,7 @@ fn with_report_file<E>(
     return
   }
 
+  check_can_replace(path)
   check_can_save(path)
   with_draft(path, draft => {
     if draft.replaces is none {
@@ -74,6 +75,27 @@ fn with_report_file<E>(
       if Disk.sync(draft.file, true) is :failed(reason) { fail io.error(path, reason) }
     })
   })
+}
+
+// A file that may be written can't always be renamed over, and a save only learns that at its end.
+// For the report that's too late, since the archive has been replaced by then.
+fn check_can_replace(path: Path) {
+  if io.stat(path)?.kind != :file { return }
+  file_details.with_parent(file_details.resolve_link(path), (folder, name) => {
+    // This can't remove a file, as that isn't a folder. But Linux first makes a rename's checks, so
+    // it's denied for someone else's file in a sticky folder, or for one that's append-only.
+    answer = FileControl.remove_folder_in(folder.handle, system.raw_name_bytes(name))
+    if answer is :failed(:denied) { fail io.error(path, :denied) }
+    if is_mounted(folder, name) { fail io.error(path, :busy) }
+  })
+}
+
+// Whether the file is known to be mounted by itself, as by `docker run -v FILE`.
+fn is_mounted(folder: io.Folder, name: Str) -> Bool {
+  file = folder.open(name) catch io.Error { reason: :denied, .. } { return false }
+  FileInfo.id_of(file.handle) is :ok(own)
+    and FileInfo.id_of(folder.handle) is :ok(outer)
+    and own.mount != outer.mount
 }
 
 // Returns what `io.print_error` writes for this text. That escapes any control characters in the
