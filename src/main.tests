@@ -239,6 +239,34 @@ test "the layouts that records could be come between the flawed fields and the p
   })
 }
 
+const pay_or_note = "layout pay\namount zoned 4\nlayout note\nwords text 3\nflag packed 1\n"
+
+// Returns a run of payments and then one of notes, which start with these shared fields.
+fn two_runs(length: Int, in_payment: Str, in_note: Str) -> Text {
+  "{in_payment}0012".repeat(length) + "{in_note}ABC\u{1c}".repeat(length)
+}
+
+test "a field that never changes, or only once, isn't named as the clue" with scenarios {
+  (length, pairs, later_bank) = each((10, 40, "XX"), (100, 500, "XX"), (100, 500, "YY"))
+  records = two_runs(length, "XX", "XX").repeat(pairs / 2)
+    + two_runs(length, later_bank, later_bank).repeat(pairs / 2)
+
+  with_tool(() => {
+    expect report_on("record 6 ascii\nbank text 2\n{pay_or_note}", records, "")
+      .has("No field was a clearly better clue to a record's layout than the layout before it.")
+    expect read_file_bytes("archive") is some(archive) and archive.size < 2000
+  })
+}
+
+test "a type code is found beside a field that never changes" with scenarios {
+  sorted = List.filled_by(5, at => two_runs(1000, "XXP{at}", "XXN{at}")).join("")
+  records = each(two_runs(10, "XXPY", "XXNO").repeat(40), sorted)
+  with_tool(() => {
+    expect report_on("record 8 ascii\nbank text 2\ntype text 2\n{pay_or_note}", records, "")
+      .has("The best clue to a record's layout is its field type.")
+  })
+}
+
 test "--flaws takes only a whole number from 0 to 32760" with scenarios {
   with_tool(() => {
     for number in [
