@@ -14,11 +14,12 @@ None.
 8. `compress` never finishes an archive of a regular file whose size or modification time changed between its opening and the end of its reading.
 9. A run never writes its output or its report over or onto a file that it reads, however either is named or redirected.
 10. A new `-o` or `--report` file lets its owner read and write it. It never gives other users a permission that its input doesn't, even while it's being written. So on a disk that ignores modes, such as FAT, a run whose file would be more open than its input exits with 3.
-11. With `--flaws 0`, the default, an archive is byte for byte what it was before there was such an option.
+11. With `--flaws 0`, the default, an archive is byte for byte what it was before there was such an option, except where rule 16 changes the clue.
 12. A run with `--report FILE` that exits with 0 has left its whole report in FILE, and nothing else. That's exactly the text that standard error gets without the option.
 13. The archive is byte for byte the same with `--report` as without it. So a run whose report would go where its archive does is refused, unless that's /dev/null.
 14. A `compress` that exits with 0 has put nothing but the archive where the archive goes.
 15. The report says so whenever a record could be another layout, and only then. A record that took a layout could be each other one in which it has no more flaws, and a plain record could be none.
+16. A field with one value throughout is never named as the clue. Nor is one used as the clue unless it does clearly better than such a field would.
 
 ## Other rules that a user would notice
 - `expand` refuses very large layouts unless it's given `--large-layouts`, since a small forged archive could otherwise exhaust memory. README.md has the limits, which keep it near 1 GB, with or without flaws.
@@ -27,6 +28,7 @@ None.
 - "Cheapest" means the fewest bits for this record, given what has been learned from those before it. It doesn't look ahead, and layouts don't name their type codes. So where two layouts fit, the one that wins first can keep winning, even if the record's author meant the other.
 - Fields that begin every layout alike (the same name, kind and size) count as shared, so they can be the clue to the layout.
 - The clue is one whole shared field, or the layout of the last record that had one. It can change in the middle of a file, and the report names the one in use at the end.
+- Where layouts come in long runs, a field that gives only some of them away can be taken as the clue, though the last layout would cost less.
 - A field with more than a few thousand values may not be found as the clue.
 - `compress` writes version 4 of the format, or 7 if `--flaws` is above 0, even for a file that has none. `expand` reads versions 1, 2, 4 and 7. There's no 3, 5 or 6, which one flipped bit would turn into another version.
 - If two layouts cost the same, the likelier one is taken.

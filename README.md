@@ -173,7 +173,7 @@ Only tested, on examples, generated layouts and records, and simulated disk fail
 - With `--flaws 1`, the ledger's archive stays under 550,000 bytes with a bad digit in every twentieth record, and under 500,000 with every fee stale.
 - A long file of ASCII numbers that end in a letter or a brace comes within 2% of its size with zones 3 and 7.
 - The layout that's taken is the cheapest when the record is really written in each.
-- The field that gives the layout away is found, and its codes are learned, on generated sets of 200 codes. Layouts that come in long runs aren't covered, and there a field that never changes can be named as the clue.
+- The field that gives the layout away is found, and its codes are learned, on generated sets of 200 codes. It's found where layouts come in runs too. A field that never changes is never the clue, and has no say in which is.
 - A damaged or incomplete archive is refused without a crash. So is one with right checksums and hostile sizes, layouts or coded bytes. The largest layouts that `expand` accepts unasked take under 1 GB before any records are read.
 - Once the recent values have filled their slots, a file ten times as long takes no more memory, in whole runs of both commands, on files and on pipes.
 - The report's bits match the archive, and are charged to the right field and model.

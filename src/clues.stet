@@ -34,7 +34,14 @@ type Memo { fingerprint: u32 = 0, layout: u32 = 0 }
 
 // A clue guesses that a reading means the layout that it meant last time. Each bucket has its
 // newest reading first.
-type Candidate { clue: Clue, memory: List<[Memo; bucket_size]>, misses: Int = 0 }
+type Candidate {
+  clue: Clue,
+  memory: List<[Memo; bucket_size]>,
+  misses: Int = 0,
+  last_reading: u64? = none,
+  // The times that the layout changed and the reading didn't.
+  oversights: Int = 0,
+}
 
 // Returns false if the reading is new, or meant another layout last time.
 inline fn Candidate.guess_and_learn(edit self, reading: u64, layout: Size) -> Bool {
@@ -49,11 +56,11 @@ inline fn Candidate.guess_and_learn(edit self, reading: u64, layout: Size) -> Bo
   false
 }
 
-// Counts of misses are halved when the best one reaches this, so that old ones fade.
+// All counts are halved when the best clue's misses reach this, so that old ones fade.
 const max_misses = 64
 
-// The first candidate is the last layout.
-pub type ClueFinder { candidates: List<Candidate>, pub readonly best: Size = 0 }
+// The first candidate is the last layout. `changes` counts the times that the layout changed.
+pub type ClueFinder { candidates: List<Candidate>, changes: Int = 0, pub readonly best: Size = 0 }
 
 pub fn ClueFinder.new(shared_fields: [Field]) -> ClueFinder {
   ClueFinder {
@@ -64,27 +71,52 @@ pub fn ClueFinder.new(shared_fields: [Field]) -> ClueFinder {
 }
 
 pub fn ClueFinder.learn(edit self, shared_fields: [Field], record: [u8], last: Size, layout: Size) {
+  is_change = layout != last
+  @changes += Int(is_change)
   var best_missed = false
   for at in 0..@candidates.size {
     edit candidate = @candidates[at]
     reading = candidate.clue.reading(shared_fields, record, last)
     missed = not candidate.guess_and_learn(reading, layout)
     candidate.misses += Int(missed)
+    if is_change and (candidate.last_reading else reading) == reading { candidate.oversights += 1 }
+    candidate.last_reading = reading
     if at == @best { best_missed = missed }
   }
 
   if best_missed { @reconsider() }
 }
 
+// Where layouts come in runs, the last layout misses twice for each, and any field that seldom
+// changes only once. Yet such a field is the costlier clue, since its odds have to be unlearned in
+// each run. So a field also has to beat one that never changes.
+//
+// That one has two faults for each change of layout, a miss and an oversight. A type code has no
+// oversights, and so at most one, however often its values are new. A field needs under 4/3 to take
+// over, and under 5/3 to stay.
+fn ClueFinder.is_telling(self, at: Size) -> Bool {
+  faults = min(@candidates[at].misses, @changes) + @candidates[at].oversights
+  3 * faults < (if at == @best { 5 } else { 4 }) * @changes
+}
+
 // A change of clue costs bits, so a field has to be clearly better to take over. One that turns
 // out no better than the last layout loses its place.
 fn ClueFinder.reconsider(edit self) {
-  leader = @candidates.find_min_by(candidate => candidate.misses) else panic("there's always one")
+  if not @is_telling(@best) { @best = 0 }
+  var leader: Size = 0
+  for at, candidate in @candidates {
+    if candidate.misses < @candidates[leader].misses and @is_telling(at) { leader = at }
+  }
+
   if leader == 0 or 3 * @candidates[leader].misses + 6 < 2 * @candidates[@best].misses {
     @best = leader
   }
 
   if @candidates[@best].misses >= max_misses {
-    for edit candidate in @candidates { candidate.misses /= 2 }
+    @changes /= 2
+    for edit candidate in @candidates {
+      candidate.misses /= 2
+      candidate.oversights /= 2
+    }
   }
 }
