@@ -153,8 +153,9 @@ Each proof is about one step of the program. That the commands join those steps 
 
 It's only tested that a price is the bits that writing really takes, and that the record is then stored as was chosen. Nothing is proved about finding the field that gives the layout away.
 
-**The report.** Only these two steps are proved. The bits, the record numbers and the printed lines are only tested.
+**The report.** Only these steps are proved. The bits, the record numbers, the fields that a `Could be` line names and the printed lines are only tested.
 - A field's count of flaws goes up by one for each record that's written with a flaw there, and for no other. That holds for each field that's watched for flaws. It's only tested that `--flaws` watches every field that can have one.
+- A layout's `Could be` count goes up by one for each record that takes another layout and has no more flaws in this one, and for no other record.
 - For each plain record, the `--flaws` that the `Plain` line suggests is raised just as far as that record needs, and is never lowered.
 
 **Damage and memory.** Only these steps are proved. That the commands as a whole don't crash, and that their memory has a limit, is only tested.

@@ -2,6 +2,7 @@
 // report, and has no say in the choice.
 import ./fields
 import ./flaws
+import ./kinds { could_be, is_within }
 import ./layouts { Layout, Schema }
 import ./report { Tally }
 
@@ -32,11 +33,28 @@ pub fn count(
   fitting: [Size],
   limit: Size,
 ) {
+  proved require fitting.has(taken)
+  proved require every layout in fitting { is_within(schema, layout, record, limit) }
+  proved require every layout in 0..schema.layouts.size {
+    if is_within(schema, layout, record, limit) { fitting.count_of(layout) == 1 }
+  }
+
+  claim every layout, before in old doubts {
+    doubts[layout].tally.records
+      == before.tally.records + Int(could_be(schema, layout, taken, record))
+  }
+
   if fitting.size == 1 { return }
 
   // The shared fields have the same flaws in every layout, so they're left out.
   in_taken = own_flaws(schema, taken, record, limit)
-  for layout in fitting {
+  for done, layout in fitting {
+    invariant every other, before in old doubts {
+      doubts[other].tally.records
+        == before.tally.records
+          + if could_be(schema, other, taken, record) { fitting[..done].count_of(other) } else { 0 }
+    }
+
     if layout == taken { continue }
     in_other = own_flaws(schema, layout, record, limit)
     if in_other > in_taken { continue }

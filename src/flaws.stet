@@ -28,12 +28,16 @@ inline fn count_flaws(run: [Field], charset: Charset, record: [u8], limit: Size)
 fn find_within(schema: Schema, record: [u8], limit: Size, edit found: List<Size>) {
   claim every index in found { is_within(schema, index, record, limit) }
   claim every index in 0..schema.layouts.size {
-    if is_within(schema, index, record, limit) { found.has(index) }
+    if is_within(schema, index, record, limit) { found.count_of(index) == 1 }
   }
 
   found.clear()
   in_shared = count_flaws(schema.shared_fields, schema.charset, record, limit) else return
   for index, layout in schema.layouts {
+    invariant every other in 0..schema.layouts.size {
+      found.count_of(other) == Int(other < index and is_within(schema, other, record, limit))
+    }
+
     if count_flaws(layout.fields, schema.charset, record, limit - in_shared) is not none {
       found.push(index)
     }
@@ -50,6 +54,11 @@ pub fn find_fitting(
   claim every index in fitting { may_take(schema, index, record, max_flaws) }
   claim every index in 0..schema.layouts.size {
     if may_take(schema, index, record, max_flaws) { fitting.has(index) }
+  }
+
+  claim every index in fitting { is_within(schema, index, record, result) }
+  claim every index in 0..schema.layouts.size {
+    if is_within(schema, index, record, result) { fitting.count_of(index) == 1 }
   }
 
   find_within(schema, record, 0, edit fitting)

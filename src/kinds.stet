@@ -92,6 +92,19 @@ pub spec fn may_take(schema: Schema, layout: Int, record: [u8], max_flaws: Int) 
   }
 }
 
+// Whether a record that took the layout `taken` could be `other`.
+pub spec fn could_be(schema: Schema, other: Int, taken: Int, record: [u8]) -> Bool {
+  0 <= taken < schema.layouts.size
+    and other != taken
+    and is_within(
+      schema,
+      other,
+      record,
+      flaws_among(schema.shared_fields, schema.charset, record)
+        + flaws_among(schema.layouts[taken].fields, schema.charset, record),
+    )
+}
+
 pub spec fn can_represent(schema: Schema, layout: Int, record: [u8]) -> Bool {
   0 <= layout < schema.layouts.size
     and (every field in schema.shared_fields { field_holds(field, schema.charset, record) })

@@ -9,7 +9,7 @@ import ./clues { ClueFinder }
 import ./doubts { Doubt }
 import ./field_coder { Coding, FieldCoder }
 import ./flaws { MaxFlaws }
-import ./kinds { can_represent, is_within }
+import ./kinds { can_represent, could_be, is_within }
 import ./layouts { Schema }
 import ./model { Model, Reader, Table, Writer }
 import ./range_coder { Corrupt }
@@ -256,6 +256,13 @@ simd fn Compressor.write(edit self, record: [u8]) -> Size? {
   // It's written in the cheapest layout that it may take, or the likelier of two.
   claim before Compressor.write_layout(compressor, written, layout) {
     written == record and compressor.should_take(layout, record)
+  }
+
+  // It's counted once for each other layout that it could be, and for no others.
+  claim every other, before in old @doubts {
+    @doubts[other].tally.records
+      == before.tally.records
+        + Int(result is some(layout) and could_be(@schema, other, layout, record))
   }
 
   @record_number += 1
