@@ -37,3 +37,9 @@ head -c 65520 /dev/zero | tr '\0' '\252' > flawed
 grep -q '^Plain: 2 records, first in record 1. With --flaws 32760 there would be none.$' err
 "$PROGRAM" compress --flaws 32760 many flawed 2> err | "$PROGRAM" expand --large-layouts | cmp - flawed
 test "$(grep -c '^Flawed field x of layout a .*: 2 records, first in record 1.$' err)" = 32760
+
+# The most fields that a "Could be" line can name. The record is as flawed in either layout.
+{ cat many; echo 'layout b'; yes 'y packed 1' | head -n 32760; } > twins
+"$PROGRAM" compress --flaws 32760 twins flawed 2> err | "$PROGRAM" expand --large-layouts | cmp - flawed
+grep '^Could be layout b: 2 records, first in record 1, with flaws in y, y, .*y\.$' err > line
+test "$(grep -o ' y' line | wc -l)" = 32760
