@@ -75,8 +75,10 @@ for case in itertools.product(RIGHTS, [0o777, 0o1777, 0o1755, 0o1333], OWNERS, O
     assert is_saved or not (rights == [] or (rights == ORDINARY and is_open and not is_guarded)), case
 
 # Not even root may replace a file that's append-only or immutable, or one in such a folder.
-for flag, name, names in itertools.product("ai", ["d/x", "d"], NAMES):
-    make_folder(0o777, 0, (0o666, 0))
+# Such a folder can't take a new file either, since that's renamed from a draft.
+FLAGGED = [("d/x", (0o666, 0)), ("d", (0o666, 0)), ("d", None)]
+for flag, (name, old_file), names in itertools.product("ai", FLAGGED, NAMES):
+    make_folder(0o777, 0, old_file)
     if not shutil.which("chattr") or subprocess.run(["chattr", f"+{flag}", name]).returncode:
         print("these flags can't be set here")
         break
