@@ -86,7 +86,7 @@ If the output or the report is the same regular file as an input, however either
 
 `compress` also exits with 2, before it writes any of the archive, if the report would go into it, unless both go to /dev/null. That includes a report on standard error, as with `> archive 2>&1`, which is what `nohup` makes of `> archive`. The message is then in that file. Use `-o`, `-q` or `--report`. It can't see two pipes that other programs join later.
 
-An `-o` archive and a `--report` file are both written in full before either replaces an old one, so a full disk changes neither. If the old report may be written but not replaced, the run exits with 3 at the start. On Linux that's found for someone else's file in a sticky folder, and for one that's append-only or mounted by itself. The archive takes its name first, so a kill or an unforeseen failure between the two renames leaves the new archive beside the old report. So does a report with a new name in an append-only folder, which isn't checked for.
+An `-o` archive and a `--report` file are both written in full before either replaces an old one, so a full disk changes neither. If the report could be written but couldn't take its name, the run exits with 3 at the start. On Linux that's found for someone else's file in a sticky folder, a file that's mounted by itself, and a file or a folder that's append-only. The archive takes its name first, so a kill or an unforeseen failure between the two renames leaves the new archive beside the old report.
 
 A new `-o` or `--report` file takes the read and write permissions and the group of the records or archive being read, whatever the umask, except that its owner may always read and write it. It gets 0600 if it can't take that group, or if the input isn't a regular file. An existing one keeps its own permissions, so only root can replace one that's read-only. A file that the shell makes for `>` gets the shell's.
 

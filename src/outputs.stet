@@ -58,9 +58,9 @@ fn with_report_file<E>(
     return
   }
 
-  check_can_replace(path)
   check_can_save(path)
   with_draft(path, draft => {
+    check_can_commit(path, draft)
     if draft.replaces is none {
       input.give_permissions(draft.file) catch failure {
         match failure {
@@ -79,15 +79,25 @@ fn with_report_file<E>(
 
 // A file that may be written can't always be renamed over, and a save only learns that at its end.
 // For the report that's too late, since the archive has been replaced by then.
-fn check_can_replace(path: Path) {
-  if io.stat(path)?.kind != :file { return }
+fn check_can_commit(path: Path, draft: PendingFile) {
   file_details.with_parent(file_details.resolve_link(path), (folder, name) => {
-    // This can't remove a file, as that isn't a folder. But Linux first makes a rename's checks, so
-    // it's denied for someone else's file in a sticky folder, or for one that's append-only.
-    answer = FileControl.remove_folder_in(folder.handle, system.raw_name_bytes(name))
-    if answer is :failed(:denied) { fail io.error(path, :denied) }
-    if is_mounted(folder, name) { fail io.error(path, :busy) }
+    if draft.replaces is not none {
+      if is_pinned(folder, name) { fail io.error(path, :denied) }
+      if is_mounted(folder, name) { fail io.error(path, :busy) }
+    }
+
+    :ok(draft_path) = FileInfo.real_path_of(draft.file) else return
+    if draft_path.cut_last('/').1 is some(draft_name) and is_pinned(folder, draft_name) {
+      fail io.error(path, :denied)
+    }
   })
+}
+
+// Whether the file can't lose its name, as when it's someone else's in a sticky folder, or it or
+// its folder is append-only.
+fn is_pinned(folder: io.Folder, name: Str) -> Bool {
+  // This can't remove a file, as that isn't a folder. But Linux first makes a rename's checks.
+  FileControl.remove_folder_in(folder.handle, system.raw_name_bytes(name)) is :failed(:denied)
 }
 
 // Whether the file is known to be mounted by itself, as by `docker run -v FILE`.

@@ -53,6 +53,11 @@ for report in ["link", "/dev/stdout > night", "/dev/fd/3 3> night", "errors 2> n
 
 assert run("-o archive --report /dev/stdout").stdout == REPORT
 
+# A name may be as long as the disk allows, and needn't be UTF-8. The second time, the file is there.
+for name in [b"n" * 255, "é".encode() * 127, b"\xff\xfe" * 127, "\U0010fe41".encode()] * 2:
+    subprocess.run([PROGRAM, "compress", "--flaws", "1", "layouts", "f", "-o", "archive", "--report", name], check=True)
+    assert Path(os.fsdecode(name)).read_bytes() == REPORT, name
+
 # Where either can't be written, the other stays as it was, and no draft is left.
 for options, message in [
     ("-o archive --report /dev/full", b'"/dev/full"'),
