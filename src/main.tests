@@ -408,6 +408,7 @@ test "read-only records don't stop the job on its second night" with scenarios {
 test "whoever makes a file can read it and save to it again, and others gain nothing" (
   mode: Permissions,
 ) with scenarios {
+  set_time_limit(120s)
   command = each_maker()
   with_tool(() => {
     share_inputs(mode, 5)
