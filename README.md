@@ -77,7 +77,7 @@ The bytes can't always settle a record's layout. A record that took one *could b
 
 The ending names that layout's own fields, not shared ones, that are flawed in any of those records. It's left out if there are none.
 
-These lines show doubt, and don't settle it. The 14,953 include all the real memos, which fit the customer's layout too, and even the sound ledger has such lines, though each record there took the right layout. So where there's one, don't rely on the layouts' counts or the `Flawed` lines until you've looked at the records. Nor is there a line if a record has more flaws in the layout that its author meant than in the one that it took.
+These lines show doubt, and don't settle it. The 14,953 include all the real memos, which fit the customer's layout too, and even the sound ledger has such lines, though each record there took the right layout. So where there's one, don't rely on the layouts' counts or the `Flawed` lines until you've looked at the records. They can also miss the layout that a record's author meant, if the record has more flaws there than in the one that it took.
 
 ## Your files
 If the records come from a regular file, named or redirected, and its size or modification time changes while `compress` reads it, the run exits with 3. The `-o` file stays as it was, and `expand` refuses an archive that went to standard output. A change that keeps both the size and the time is missed, and a pipe isn't checked.
