@@ -7,7 +7,7 @@ Compresses files of fixed-length mainframe records, in which the same bytes may 
     ./overlaid compress example/ledger.layouts ledger -o ledger.ovld
     ./overlaid expand ledger.ovld | cmp - ledger
 
-Both commands read standard input if no file is named, and write to standard output without `-o`. The archive holds the layouts, so `expand` doesn't need them. The exit code is 1 for an archive that's refused, 2 for a mistake in the command or the layouts, and 3 if a file can't be read or written, or the records change while being read.
+Both commands read standard input if no file is named, and write to standard output without `-o`. The archive holds the layouts, so `expand` doesn't need them. The exit code is 1 for an archive that's refused, 2 for a mistake in the command or the layouts, and 3 if a file can't be read or written, the layouts aren't UTF-8, or the records change while being read.
 
 `compress` prints a report to standard error, unless it's given `-q`. Here is part of it:
 
@@ -116,6 +116,15 @@ A field is a name, a kind and a size **in bytes**. A record can have up to 32,76
 Padding is spaces, low values or high values, and any field may be all padding. A number can be marked as a date, with `YYYYMMDD`, `CYYMMDD`, `YYMMDD`, `YYYYDDD`, `CYYDDD`, `YYDDD`, `MMDDYYYY`, `MMDDYY`, `DDMMYYYY` or `DDMMYY`. It can still hold digits that aren't a date. One invalid digit makes a field flawed, and a leading space is one, so declare a number that's padded with spaces as `text`.
 
 A few KB of layouts can ask for gigabytes of memory, so `expand` refuses an archive whose layouts have more than 10,000 lines, 1 MB of text or 4 MB of fields in all, unless it's given `--large-layouts`. `compress` takes layouts of any size, and its report says when that option will be needed.
+
+## Known limits
+- A pipe whose writer dies looks finished, so `compress` makes a sound archive of whatever had arrived.
+- `--report log` replaces the log, even if standard output or standard error is being appended to it.
+- `--report /dev/fd/3 3>> log` exits with 3 once the log isn't empty. `--report /dev/stderr 2>> log` does add to it.
+- A new `-o` file or any report in a folder that can't be listed exits with 3. So does either through a link to /dev/null, and so do layouts that aren't UTF-8.
+- `-o /dev/stdout` and `-o /dev/tty` do write an archive to a terminal.
+- With `-q` and no `--report`, nothing warns that `expand` will need `--large-layouts`.
+- A run that's stopped by a signal leaves hidden `.saving~` files, until a later run saves to the same names.
 
 ## Size, speed and memory
 These are for a million records of the example ledger, which is 100 MB, on one core of an AMD EPYC.
