@@ -1,4 +1,5 @@
 // These tests run the real main on a simulated machine.
+import codec
 import file_details
 import server/scenarios {
   CommandResult, check_all_or_nothing, main_host, read_file, read_file_bytes, remove_file,
@@ -449,7 +450,7 @@ test "other mistakes, and their exit codes" with scenarios {
     expect run_command("compress bad in -o out")
       == failure(2, "in the layouts, line 2: this field runs past the end of the record")
     expect run_command("compress layouts x -o out") == failure(3, "\"x\": no such file or folder")
-    expect run_command("expand in -o out")
+    expect run_command(each("expand in -o out", "expand in"))
       == failure(1, "this isn't an archive, or it's from another version")
     expect read_file("out") is none
     expect run_command("compress layouts in", has_terminal: true).exit_code == 2
@@ -595,7 +596,7 @@ test "a run that fails leaves the report as it was, and its message goes to stan
 
 test "the report never replaces an input" with scenarios {
   with_tool(() => {
-    expect run_command("compress layouts in -o out --report {each("./in", "layouts")}")
+    expect run_command("compress layouts in -o out --report {each("./in", "layouts", "./layouts")}")
       == failure(2, "the output would replace a file that's being read")
     expect read_file("in") == input and read_file("layouts") == layouts_text
     expect read_file_bytes("out") is none
@@ -746,5 +747,88 @@ test "whichever call fails for a new report, the message names a file" with scen
     }
 
     expect named == Set.of<Text>(["layouts", "night", "/dev/stdin", "/dev/stdout", "/dev/stderr"])
+  })
+}
+
+test "the report splits packed, binary and unused bytes by model" with scenarios {
+  described = """
+    # Both layouts begin with the same field, so it's shared.
+    record 12 ascii
+
+    layout pay
+      posted packed 4 YYMMDD
+      amount packed 3  # with its sign
+      till binary 2
+    layout note
+      posted packed 4 YYMMDD
+      words text 6
+      spare filler 2
+    layout count
+      posted packed 4 YYMMDD
+      items zoned 8
+    """
+
+  report = """
+    field             bytes  records   bits    each  form  padding  sign  date  digits   text  rubbish
+    shared                         5     91   18.13
+      posted              4              91   18.13  4.56           2.40  6.45    4.73
+    layout pay                     4    248   62.04
+      amount              3              85   21.35  3.24     2.58  4.10         11.43
+      till                2              72   17.95  3.24     2.27  1.93         10.51
+      (unused)            3              91   22.74  1.93     3.87                               16.94
+    layout note                    1     57   56.92
+      words               6              34   33.59  4.00     5.59                      24.00
+      spare               2              23   23.34  4.00     5.59                               13.75
+    layout count                   0      0
+    choice of layout               6     20    3.38
+    plain bytes                    1     96   96.00
+    framing                           1,992
+    total                          6  2,504  417.33
+
+    72 bytes became 313 bytes.
+    No field was a clearly better clue to a record's layout than the layout before it.
+    Could be layout note: 1 record, first in record 3.
+    Plain: 1 record, first in record 6. With --flaws 1 there would be none.
+    """
+
+  dump = [
+    "0270112c01234c0102202020",
+    "0270112c01235d01036f6c64",
+    "0270113f48454c4c4f200107",
+    "0270113f01236a01044f2001",
+    "0271341c4259452020207a7a",
+    "0270113c011a4c0105202020",
+  ]
+
+  records = codec.from_hex(dump.join("")) else panic("it's hex")
+  with_tool(() => {
+    write_file("layouts", described)
+    write_file("in", records)
+    expect run_command("compress layouts in -o archive --report night") == CommandResult {}
+    expect read_file("night") == "{report}\n"
+    expect run_command("expand archive") == CommandResult { stdout: records.utf8_lossy() }
+  })
+}
+
+test "a mistake's line number counts comments and blank lines" with scenarios {
+  with_tool(() => {
+    write_file(
+      "layouts",
+      "record 8 ascii\n# The fee is a byte too long.\ntype text 1\n\n"
+        + "layout pay\namount zoned 5\nfee zoned 3\n",
+    )
+    expect run_command("compress layouts -o archive", input: "P0012005")
+      == failure(2, "in the layouts, line 7: this field runs past the end of the record")
+  })
+}
+
+test "an empty file comes back with --flaws too" with scenarios {
+  with_tool(() => {
+    write_file("layouts", "record 4 ascii\nlayout count\nitems zoned 4\n")
+    write_file("empty", "")
+    result = run_command("compress --flaws 1 layouts empty -o archive")
+    expect result.exit_code == 0 and result.stdout == ""
+    expect result.stderr.contains("\n0 bytes became 78 bytes.")
+    expect run_command("expand archive") == CommandResult {}
   })
 }
