@@ -1,5 +1,5 @@
 // The command. This is the only module that touches files.
-part outputs
+part inputs, outputs
 
 import cli
 import file_changes { PendingFile, SaveOptions }
@@ -10,6 +10,7 @@ import unix { Metadata }
 import ./archive { Damage }
 import ./flaws { MaxFlaws }
 import ./layouts { Mistake }
+import ./printing { as_printed }
 
 // Compresses files of fixed-length records that have several overlapping layouts.
 data Options { command: Command }
@@ -52,8 +53,6 @@ table Refusal      | message: Str {
   stderr_is_output | "the report would spoil the archive, as standard error goes there too. Use -o, -q or --report"
   terminal         | "an archive can't be shown on a terminal, so name a file with -o"
 }
-
-type RecordsChanged {}
 
 // This is refused in silence, since a message would be added to that file.
 type StderrIsInput {}
@@ -170,59 +169,6 @@ fn is_same_new_name(first: Path, second: Path) -> Bool {
 
 fn is_same_regular_file(first: Path, second: Path) -> Bool {
   io.is_same_file(first, second) and io.stat(first)?.kind == :file
-}
-
-// The records or the archive that a command reads.
-type Input {
-  is_named: Bool,
-  // Standard input has none if it's a stream, is partly read or is open for writing too.
-  file: io.File?,
-  // What it was like when it was opened, if it's a regular file.
-  at_opening: Metadata?,
-}
-
-fn Input.open(path: Path?) -> Input {
-  file: io.File? = if path is some(named) { io.open(named) } else { io.open_stdin() }
-  Input { is_named: path is not none, at_opening: regular_metadata(file), file }
-}
-
-fn Input.reader(self) -> io.Reader { @file?.reader() else io.stdin() }
-
-// Describes the file, or else standard input. Returns none unless that's a regular file.
-fn regular_metadata(file: io.File?) -> Metadata? {
-  metadata = if file is some(opened) {
-    file_details.metadata_of(opened)
-  } else {
-    try file_details.metadata("/dev/stdin", follow: true)
-  }
-
-  if metadata.kind is :file { metadata } else { none }
-}
-
-// Returns fewer than `count` bytes only at the end of the input.
-fn next_bytes(edit reader: io.Reader, count: Size) -> List<u8> {
-  _ = reader.fill(count)
-  bytes = copy reader.buffered().first_items(count)
-  reader.skip(bytes.size)
-  bytes
-}
-
-// Like `next_bytes`, but fails if the file has changed. The last read is checked too, so an archive
-// of such a file never gets the frame that ends it.
-fn Input.next_records(self, edit reader: io.Reader, count: Size) -> List<u8> {
-  bytes = next_bytes(edit reader, count) catch error {
-    @refuse_change()  // A read fails if the file has shrunk.
-    fail error
-  }
-
-  @refuse_change()
-  bytes
-}
-
-fn Input.refuse_change(self) {
-  before = @at_opening else return
-  now = regular_metadata(@file)
-  if now?.size != before.size or now?.modified != before.modified { fail RecordsChanged {} }
 }
 
 fn report_error(exit_code: u8, message: Str) -> u8 {

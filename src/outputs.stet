@@ -1,11 +1,7 @@
-// Writes a command's output and its report, and decides who may use them.
+// Writes a command's output and its report.
 part of main
 
 const private_mode = 0o600
-const read_and_write = 0o666
-
-// The output is on a disk that ignores modes, as FAT does.
-type OutputTooOpen { name: Text = "the output" }
 
 // Like `io.save_or_print`, but a new file takes the input's permissions before it gets any bytes.
 fn write_output<E>(
@@ -108,26 +104,6 @@ fn is_mounted(folder: io.Folder, name: Str) -> Bool {
     and own.mount != outer.mount
 }
 
-// Returns what `io.print_error` writes for this text. That escapes any control characters in the
-// layouts' names, except for those that begin a color code.
-fn as_printed(text: Str) -> Text {
-  var printed = "", at = 0
-  for char in text.chars {
-    is_kept = not char.is_unsafe_to_print() or char is '\n' | '\t' or starts_with_color(text[at..])
-    if is_kept { printed.push_char(char) } else { printed.add("{system.unquoted_line("{char}")}") }
-    at += char.utf8_size()
-  }
-
-  "{printed}\n"
-}
-
-const color_parameters = ascii_set("0123456789;:")
-
-fn starts_with_color(text: Str) -> Bool {
-  rest = text.strip_prefix("\u{1b}[") else return false
-  rest.get(rest.skip(0, color_parameters)) == 'm'
-}
-
 // Whether `path` is a pipe, a device or an open descriptor such as /dev/stdout, which may lead to a
 // regular file. A save never follows the link to one of those.
 fn is_stream(path: Path) -> Bool {
@@ -146,41 +122,4 @@ fn with_draft<E>(path: Path, fill: fn(PendingFile) fails E | io.Error) {
       draft.commit()
     })
   })
-}
-
-// The draft is private at first, and stays so unless it can take a regular input's group.
-fn Input.give_permissions(self, draft: OpenFile) {
-  owner = file_details.metadata_of(draft).user
-  is_copied = @copy_permissions(draft) catch error {
-    if error.reason is not :denied | :invalid | :unsupported { fail error }
-    false
-  }
-
-  // Its owner may always read and write it, whatever the input's mode or the umask. A copy by root
-  // has changed that owner.
-  copied_mode = if is_copied { file_details.metadata_of(draft).mode } else { 0 }
-  file_details.set_metadata(draft, mode: copied_mode | private_mode, user: owner)
-
-  made = file_details.metadata_of(draft)
-  if made.mode & 0o066 & ~@widest_mode_for(made.group) != 0 { fail OutputTooOpen {} }
-}
-
-// This copies any access list too, without which the same mode could let in other people.
-fn Input.copy_permissions(self, draft: OpenFile) -> Bool {
-  metadata = @at_opening else return false
-  file_details.set_metadata(draft, group: metadata.group)
-  if @is_named and @file is some(file) {
-    return file_details.copy_permissions(file, draft, read_and_write)
-  }
-
-  // The limits only let an access list be read from a file that was opened by a name.
-  file_details.copy_permissions(io.open("/dev/stdin"), draft, read_and_write)
-}
-
-// Returns the most that a file of this group can allow others, and still no more than the input.
-fn Input.widest_mode_for(self, group: Int) -> Int {
-  metadata = @at_opening else return 0
-  if group == metadata.group { return metadata.mode }
-  everyone = metadata.mode & (metadata.mode >> 3) & 0o7
-  (everyone << 3) | everyone
 }
