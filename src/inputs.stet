@@ -17,9 +17,9 @@ type Input {
   at_opening: Metadata?,
 }
 
-fn Input.open(path: Path?) -> Input {
-  file: io.File? = if path is some(named) { io.open(named) } else { io.open_stdin() }
-  Input { is_named: path is not none, at_opening: regular_metadata(file), file }
+fn Input.open(place: Place) -> Input {
+  file: io.File? = if place is :named(path) { io.open(path) } else { io.open_stdin() }
+  Input { is_named: place is :named(_), at_opening: regular_metadata(file), file }
 }
 
 fn Input.reader(self) -> io.Reader { @file?.reader() else io.stdin() }

@@ -1,5 +1,5 @@
-// The command. This is the only module that touches files.
-part inputs, outputs
+// The command. With its parts, this is the only module that touches files.
+part places, inputs, outputs
 
 import cli
 import file_changes { PendingFile, SaveOptions }
@@ -47,128 +47,65 @@ Compress is cli.Cli {
 
 Expand is cli.Cli { input as "ARCHIVE", output as "-o --output FILE" }
 
-table Refusal      | message: Str {
-  output_is_input  | "the output would replace a file that's being read"
-  report_is_output | "the report and the archive can't go to the same file"
-  stderr_is_output | "the report would spoil the archive, as standard error goes there too. Use -o, -q or --report"
-  terminal         | "an archive can't be shown on a terminal, so name a file with -o"
-}
-
-// This is refused in silence, since a message would be added to that file.
-type StderrIsInput {}
-
 fn compress(options: Compress) {
-  refuse_to_write_on([options.layouts, options.input], options.output)
+  (records, output) = (Place.of(options.input, :stdin), Place.of(options.output, :stdout))
+  inputs = [Place.named(options.layouts.path()), records]
+  refuse_to_write_on(inputs, output)
   if options.report?.path() is some(path) {
-    refuse_to_write_on([options.layouts, options.input], options.report)
-    refuse_to_share(path, options.output?.path())
+    refuse_to_write_on(inputs, :named(path))
+    refuse_to_share(path, output)
   }
 
-  if options.output is none and Terminal.is_terminal(:output) { fail Refusal.terminal }
+  if output is :stdout and Terminal.is_terminal(:output) { fail Refusal.terminal }
   layouts_text = io.read_text(options.layouts.path())
-  input = Input.open(options.input?.path())
+  input = Input.open(records)
   if options.report?.path() is some(path) {
     with_report_file(path, input, keep => {
-      _ = write_archive(options, layouts_text, input, text => keep(as_printed(text)))
+      write_archive(layouts_text, options.flaws, input, output, text => keep(as_printed(text)))
 
       // On a disk that ignores case, two new names may only now turn out to be one.
-      refuse_to_share(path, options.output?.path())
+      refuse_to_share(path, output)
     })
+  } else if options.quiet {
+    write_archive(layouts_text, options.flaws, input, output, _ => {})
   } else {
-    if not options.quiet { refuse_to_print_on(options.output?.path()) }
-    text = write_archive(options, layouts_text, input, _ => {})
-    if not options.quiet { io.print_error(text) }
+    refuse_to_print_on(output)
+
+    // What's printed can't be taken back, so it waits until the archive has been saved.
+    var report = ""
+    write_archive(layouts_text, options.flaws, input, output, text => report.add(text))
+    io.print_error(report)
   }
 }
 
-// Returns the report. `keep` gets it first, so if that fails, the `-o` file stays as it was.
+// `keep` gets the report before an `-o` file is replaced, so if it fails, that stays as it was.
 fn write_archive(
-  options: Compress,
   layouts_text: Str,
+  max_flaws: MaxFlaws,
   input: Input,
+  output: Place,
   keep: fn(Str) fails io.Error,
-) -> Text {
+) {
   var reader = input.reader()
-  var report = ""
-  write_output(options.output?.path(), input, write => {
-    report = archive
-      .compress(layouts_text, count => input.next_records(edit reader, count), write, options.flaws)
-      .text()
-
-    keep(report)
+  write_output(output, input, write => {
+    report = archive.compress(
+      layouts_text,
+      count => input.next_records(edit reader, count),
+      write,
+      max_flaws,
+    )
+    keep(report.text())
   })
-
-  report
 }
 
 fn expand(options: Expand) {
-  refuse_to_write_on([options.input], options.output)
-  input = Input.open(options.input?.path())
+  (source, output) = (Place.of(options.input, :stdin), Place.of(options.output, :stdout))
+  refuse_to_write_on([source], output)
+  input = Input.open(source)
   var reader = input.reader()
-  write_output(options.output?.path(), input, write => {
+  write_output(output, input, write => {
     archive.expand(count => next_bytes(edit reader, count), write, options.large_layouts)
   })
-}
-
-// A file that isn't named is standard input or output.
-fn refuse_to_write_on(inputs: [cli.File?], output: cli.File?) {
-  for input in inputs {
-    if is_same_regular_file(input?.path() else "/dev/stdin", "/dev/stderr") {
-      fail StderrIsInput {}
-    }
-  }
-
-  for input in inputs {
-    (read, written) = (input?.path() else "/dev/stdin", output?.path() else "/dev/stdout")
-    is_clash = if input is none or output is none {
-      is_same_regular_file(read, written)
-    } else {
-      io.is_same_file(read, written)
-    }
-
-    if is_clash { fail Refusal.output_is_input }
-  }
-}
-
-// Even a pipe or a device can't take both the report and the archive, unless it drops them.
-fn refuse_to_share(report: Path, output: Path?) {
-  is_clash = if output is some(named) and io.stat(named) is none and io.stat(report) is none {
-    is_same_new_name(report, named)
-  } else {
-    io.is_same_file(report, output else "/dev/stdout")
-  }
-
-  if is_clash and not keeps_nothing(report) { fail Refusal.report_is_output }
-}
-
-// The same goes for a report on standard error.
-fn refuse_to_print_on(output: Path?) {
-  is_clash = io.is_same_file(output else "/dev/stdout", "/dev/stderr")
-    or (output?.display() == "/dev/tty" and Terminal.is_terminal(:error))
-
-  if not is_clash or keeps_nothing("/dev/stderr") { return }
-
-  // A file that `-o` names is replaced, so the report would only be added to the old one.
-  if output is some(named) and not is_stream(named) { return }
-  fail Refusal.stderr_is_output
-}
-
-// Whether `path` leads to /dev/null or another of its driver's devices, such as /dev/zero. A tape
-// or a terminal is a device too, but isn't one of those.
-fn keeps_nothing(path: Path) -> Bool {
-  found = file_details.metadata(path, follow: true) else return false
-  found.kind is :char_device
-    and found.major == file_details.metadata("/dev/null", follow: true)?.major
-}
-
-fn is_same_new_name(first: Path, second: Path) -> Bool {
-  one = file_details.resolve_link(first)
-  other = file_details.resolve_link(second)
-  io.is_within(one, other) and io.is_within(other, one)
-}
-
-fn is_same_regular_file(first: Path, second: Path) -> Bool {
-  io.is_same_file(first, second) and io.stat(first)?.kind == :file
 }
 
 fn report_error(exit_code: u8, message: Str) -> u8 {

@@ -5,17 +5,17 @@ const private_mode = 0o600
 
 // Like `io.save_or_print`, but a new file takes the input's permissions before it gets any bytes.
 fn write_output<E>(
-  output: Path?,
+  output: Place,
   input: Input,
   fill: fn(fn([u8]) fails io.Error) fails E | io.Error,
 ) {
   // This covers an existing output that's removed just before its save.
   system.private_file_modes()
-  if output is some(path) and io.stat(path) is none {
+  if output is :named(path) and io.stat(path) is none {
     check_can_save(path)
     save_new_like(path, input, fill)
   } else {
-    io.save_or_print(output, fill)
+    io.save_or_print(output.named_path(), fill)
   }
 }
 
@@ -102,15 +102,6 @@ fn is_mounted(folder: io.Folder, name: Str) -> Bool {
   FileInfo.id_of(file.handle) is :ok(own)
     and FileInfo.id_of(folder.handle) is :ok(outer)
     and own.mount != outer.mount
-}
-
-// Whether `path` is a pipe, a device or an open descriptor such as /dev/stdout, which may lead to a
-// regular file. A save never follows the link to one of those.
-fn is_stream(path: Path) -> Bool {
-  stat = io.stat(path) else return false
-  if stat.kind is not :file { return stat.kind is not :folder }
-  target = file_details.resolve_link(path) catch io.Error { reason: :denied, .. } { return true }
-  file_details.metadata(target, follow: false)?.kind == :link
 }
 
 // The draft replaces `path` if `fill` succeeds. It has the old file's permissions, if there is one.
