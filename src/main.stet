@@ -2,10 +2,10 @@
 part places, inputs, outputs
 
 import cli
-import file_changes { PendingFile, SaveOptions }
+import file_changes { SaveOptions }
 import file_details
 import io
-import system { OpenFile }
+import system { FileId, OpenFile }
 import unix { Metadata }
 import ./archive { Damage }
 import ./flaws { MaxFlaws }

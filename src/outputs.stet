@@ -12,33 +12,13 @@ fn write_output<E>(
   // This covers an existing output that's removed just before its save.
   system.private_file_modes()
   if output is :named(path) and io.stat(path) is none {
-    check_can_save(path)
-    save_new_like(path, input, fill)
+    with_draft(path, (edit draft) => {
+      draft.take_permissions_if_new(input)
+      fill(bytes => draft.add(bytes))
+    })
   } else {
     io.save_or_print(output.named_path(), fill)
   }
-}
-
-type OnlyChecking {}
-
-// Fails where a plain save would, as for a mistyped name in /dev.
-fn check_can_save(path: Path) {
-  io.save_with(path, _ => fail OnlyChecking {}) catch OnlyChecking(_) {}
-}
-
-fn save_new_like<E>(
-  path: Path,
-  input: Input,
-  fill: fn(fn([u8]) fails io.Error) fails E | io.Error,
-) {
-  with_draft(path, draft => {
-    if draft.replaces is none { input.give_permissions(draft.file) }
-    var size = 0
-    fill(bytes => {
-      if Disk.write_at(draft.file, size, bytes) is :failed(reason) { fail io.error(path, reason) }
-      size += bytes.size
-    })
-  })
 }
 
 // Gives `work` a function to call once, with the whole report. When that call returns, the report
@@ -54,37 +34,71 @@ fn with_report_file<E>(
     return
   }
 
-  check_can_save(path)
-  with_draft(path, draft => {
-    check_can_commit(path, draft)
-    if draft.replaces is none {
-      input.give_permissions(draft.file) catch failure {
-        match failure {
-          OutputTooOpen(_) => fail OutputTooOpen { name: path.display() }
-          io.Error(error) => fail io.error(path, error.reason)
-        }
+  with_draft(path, (edit draft) => {
+    draft.check_can_commit()
+    draft.take_permissions_if_new(input) catch failure {
+      match failure {
+        OutputTooOpen(_) => fail OutputTooOpen { name: path.display() }
+        io.Error(error) => fail io.error(path, error.reason)
       }
     }
 
     work(report => {
-      if Disk.write_at(draft.file, 0, report) is :failed(reason) { fail io.error(path, reason) }
-      if Disk.sync(draft.file, true) is :failed(reason) { fail io.error(path, reason) }
+      draft.add(report)
+      draft.sync()
     })
   })
 }
 
+// A hidden file that will take the name `path`. `is_new` says that no file has that name yet.
+type Draft { path: Path, file: FileId, is_new: Bool, size: Int = 0 }
+
+// The draft replaces `path` if `fill` succeeds. It starts with the old file's permissions, or is
+// private if there's none.
+fn with_draft<E>(path: Path, fill: fn(edit Draft) fails E | io.Error) {
+  check_can_save(path)
+  options = SaveOptions { mode: private_mode }
+  file_details.with_parent(file_details.resolve_link(path), (folder, name) => {
+    file_changes.with_uncommitted_file_in(folder, name, options, pending => {
+      var draft = Draft { path, file: pending.file, is_new: pending.replaces is none }
+      fill(edit draft)
+      pending.commit()
+    })
+  })
+}
+
+type OnlyChecking {}
+
+// Fails where a plain save would, as for a mistyped name in /dev.
+fn check_can_save(path: Path) {
+  io.save_with(path, _ => fail OnlyChecking {}) catch OnlyChecking(_) {}
+}
+
+fn Draft.take_permissions_if_new(self, input: Input) {
+  if @is_new { input.give_permissions(@file) }
+}
+
+fn Draft.add(edit self, bytes: [u8]) {
+  if Disk.write_at(@file, @size, bytes) is :failed(reason) { fail io.error(@path, reason) }
+  @size += bytes.size
+}
+
+fn Draft.sync(self) {
+  if Disk.sync(@file, true) is :failed(reason) { fail io.error(@path, reason) }
+}
+
 // A file that may be written can't always be renamed over, and a save only learns that at its end.
 // For the report that's too late, since the archive has been replaced by then.
-fn check_can_commit(path: Path, draft: PendingFile) {
-  file_details.with_parent(file_details.resolve_link(path), (folder, name) => {
-    if draft.replaces is not none {
-      if is_pinned(folder, name) { fail io.error(path, :denied) }
-      if is_mounted(folder, name) { fail io.error(path, :busy) }
+fn Draft.check_can_commit(self) {
+  file_details.with_parent(file_details.resolve_link(@path), (folder, name) => {
+    if not @is_new {
+      if is_pinned(folder, name) { fail io.error(@path, :denied) }
+      if is_mounted(folder, name) { fail io.error(@path, :busy) }
     }
 
-    :ok(draft_path) = FileInfo.real_path_of(draft.file) else return
+    :ok(draft_path) = FileInfo.real_path_of(@file) else return
     if draft_path.cut_last('/').1 is some(draft_name) and is_pinned(folder, draft_name) {
-      fail io.error(path, :denied)
+      fail io.error(@path, :denied)
     }
   })
 }
@@ -102,15 +116,4 @@ fn is_mounted(folder: io.Folder, name: Str) -> Bool {
   FileInfo.id_of(file.handle) is :ok(own)
     and FileInfo.id_of(folder.handle) is :ok(outer)
     and own.mount != outer.mount
-}
-
-// The draft replaces `path` if `fill` succeeds. It has the old file's permissions, if there is one.
-fn with_draft<E>(path: Path, fill: fn(PendingFile) fails E | io.Error) {
-  options = SaveOptions { mode: private_mode }
-  file_details.with_parent(file_details.resolve_link(path), (folder, name) => {
-    file_changes.with_uncommitted_file_in(folder, name, options, draft => {
-      fill(draft)
-      draft.commit()
-    })
-  })
 }
