@@ -2,7 +2,7 @@
 // report, and has no say in the choice.
 import ./fields
 import ./flaws
-import ./kinds { could_be, is_within }
+import ./layout_rules { could_be, is_within }
 import ./layouts { Layout, Schema }
 import ./report { Tally }
 

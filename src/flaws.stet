@@ -1,7 +1,7 @@
 // Finds a record's flaws, and so the layouts that it may take. A flaw is a field that holds what
 // its kind doesn't allow.
 import ./fields
-import ./kinds { can_represent, flaws_among, has_layout_within, is_within, may_take }
+import ./layout_rules { can_represent, flaws_among, has_layout_within, is_within, may_take }
 import ./layouts { Charset, Field, Schema, max_record_size }
 
 // A record has no more fields than bytes.

@@ -9,7 +9,7 @@ import ./clues { ClueFinder }
 import ./doubts { Doubt }
 import ./field_coder { Coding, FieldCoder }
 import ./flaws { MaxFlaws }
-import ./kinds { can_represent, could_be, is_within }
+import ./layout_rules { can_represent, could_be, is_within, may_take }
 import ./layouts { Schema }
 import ./model { Model, Reader, Table, Writer }
 import ./range_coder { Corrupt }

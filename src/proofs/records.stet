@@ -3,10 +3,10 @@
 part of records
 
 spec fn Compressor.should_take(self, layout: Size, record: [u8]) -> Bool {
-  kinds.may_take(@schema, layout, record, @max_flaws)
-    and (every other in @fitting { kinds.may_take(@schema, other, record, @max_flaws) })
+  may_take(@schema, layout, record, @max_flaws)
+    and (every other in @fitting { may_take(@schema, other, record, @max_flaws) })
     and (every other in 0..@schema.layouts.size {
-      if kinds.may_take(@schema, other, record, @max_flaws) { @fitting.has(other) }
+      if may_take(@schema, other, record, @max_flaws) { @fitting.has(other) }
     })
     and @state.is_cheapest(layout, @fitting, @writer, record)
 }
