@@ -1,8 +1,8 @@
 // Counts the records that could be another layout than the one that they took. That's only for the
 // report, and has no say in the choice.
 import ./fields
-import ./flaws
-import ./layout_rules { could_be, is_within }
+import ./flaws { Shortlist }
+import ./layout_rules { could_be }
 import ./layouts { Layout, Schema }
 import ./report { Tally }
 
@@ -23,40 +23,39 @@ pub fn Doubt.flawed_names(self, layout: Layout) -> List<Text> {
 }
 
 // Counts the record for each other layout in which it has no more flaws than in `taken`. All of
-// those are among `fitting`, in each of which it has at most `limit`.
+// those are on its shortlist.
 pub fn count(
   edit doubts: [Doubt],
   schema: Schema,
   record: [u8],
   record_number: Int,
   taken: Size,
-  fitting: [Size],
-  limit: Size,
+  shortlist: Shortlist,
 ) {
-  proved require fitting.has(taken)
-  proved require every layout in fitting { is_within(schema, layout, record, limit) }
-  proved require every layout in 0..schema.layouts.size {
-    if is_within(schema, layout, record, limit) { fitting.count_of(layout) == 1 }
-  }
+  proved require shortlist.is_for(schema, record) and shortlist.layouts.has(taken)
 
   claim every layout, before in old doubts {
     doubts[layout].tally.records
       == before.tally.records + Int(could_be(schema, layout, taken, record))
   }
 
-  if fitting.size == 1 { return }
+  if shortlist.layouts.size == 1 { return }
 
   // The shared fields have the same flaws in every layout, so they're left out.
-  in_taken = own_flaws(schema, taken, record, limit)
-  for done, layout in fitting {
+  in_taken = own_flaws(schema, taken, record, shortlist)
+  for done, layout in shortlist.layouts {
     invariant every other, before in old doubts {
       doubts[other].tally.records
         == before.tally.records
-          + if could_be(schema, other, taken, record) { fitting[..done].count_of(other) } else { 0 }
+          + if could_be(schema, other, taken, record) {
+            shortlist.layouts[..done].count_of(other)
+          } else {
+            0
+          }
     }
 
     if layout == taken { continue }
-    in_other = own_flaws(schema, layout, record, limit)
+    in_other = own_flaws(schema, layout, record, shortlist)
     if in_other > in_taken { continue }
     edit doubt = doubts[layout]
     doubt.tally = doubt.tally.and_one_more(record_number)
@@ -68,7 +67,7 @@ pub fn count(
 }
 
 // Most records are already known to have none, and their fields aren't checked again.
-inline fn own_flaws(schema: Schema, layout: Size, record: [u8], limit: Size) -> Size {
-  if limit == 0 { return 0 }
+inline fn own_flaws(schema: Schema, layout: Size, record: [u8], shortlist: Shortlist) -> Size {
+  if shortlist.most_flaws == 0 { return 0 }
   flaws.count_all_flaws(schema.layouts[layout].fields, schema.charset, record)
 }

@@ -1,5 +1,5 @@
 // Finds a record's flaws, and so the layouts that it may take. A flaw is a field that holds what
-// its kind doesn't allow.
+// its kind doesn't allow, and a record only fits a layout if it has none there.
 import ./fields
 import ./layout_rules { can_represent, flaws_among, has_layout_within, is_within, may_take }
 import ./layouts { Charset, Field, Schema, max_record_size }
@@ -25,50 +25,50 @@ inline fn count_flaws(run: [Field], charset: Charset, record: [u8], limit: Size)
   count
 }
 
-fn find_within(schema: Schema, record: [u8], limit: Size, edit found: List<Size>) {
-  claim every index in found { is_within(schema, index, record, limit) }
-  claim every index in 0..schema.layouts.size {
-    if is_within(schema, index, record, limit) { found.count_of(index) == 1 }
+// The layouts that a record may take, which are those in which it has at most `most_flaws`. That's
+// 0 if it fits some layout, so most records are known to have no flaws without another look.
+pub data Shortlist { layouts: List<Size> = [], most_flaws: Size = 0 }
+
+// Whether the list has each layout in which the record is within `most_flaws` once, and no others.
+pub spec fn Shortlist.is_for(self, schema: Schema, record: [u8]) -> Bool {
+  (every layout in @layouts { is_within(schema, layout, record, @most_flaws) })
+    and every layout in 0..schema.layouts.size {
+      if is_within(schema, layout, record, @most_flaws) { @layouts.count_of(layout) == 1 }
+    }
+}
+
+// Makes this the record's shortlist. It's refilled so that a record needs no allocation.
+pub fn Shortlist.refill(edit self, schema: Schema, record: [u8], max_flaws: MaxFlaws) {
+  claim every layout in @layouts { may_take(schema, layout, record, max_flaws) }
+  claim every layout in 0..schema.layouts.size {
+    if may_take(schema, layout, record, max_flaws) { @layouts.has(layout) }
   }
 
-  found.clear()
+  claim @is_for(schema, record)
+
+  @refill_within(schema, record, 0)
+  if @layouts.is_empty() and max_flaws > 0 { @refill_within(schema, record, max_flaws) }
+}
+
+fn Shortlist.refill_within(edit self, schema: Schema, record: [u8], limit: Size) {
+  claim @most_flaws == limit and @is_for(schema, record)
+
+  @most_flaws = limit
+  @layouts.clear()
   in_shared = count_flaws(schema.shared_fields, schema.charset, record, limit) else return
   for index, layout in schema.layouts {
     invariant every other in 0..schema.layouts.size {
-      found.count_of(other) == Int(other < index and is_within(schema, other, record, limit))
+      @layouts.count_of(other) == Int(other < index and is_within(schema, other, record, limit))
     }
 
     if count_flaws(layout.fields, schema.charset, record, limit - in_shared) is not none {
-      found.push(index)
+      @layouts.push(index)
     }
   }
 }
 
-// Lists the layouts that the record may take, and returns the limit on its flaws in those.
-pub fn find_fitting(
-  schema: Schema,
-  record: [u8],
-  max_flaws: MaxFlaws,
-  edit fitting: List<Size>,
-) -> Size {
-  claim every index in fitting { may_take(schema, index, record, max_flaws) }
-  claim every index in 0..schema.layouts.size {
-    if may_take(schema, index, record, max_flaws) { fitting.has(index) }
-  }
-
-  claim every index in fitting { is_within(schema, index, record, result) }
-  claim every index in 0..schema.layouts.size {
-    if is_within(schema, index, record, result) { fitting.count_of(index) == 1 }
-  }
-
-  find_within(schema, record, 0, edit fitting)
-  if not fitting.is_empty() or max_flaws == 0 { return 0 }
-  find_within(schema, record, max_flaws, edit fitting)
-  max_flaws
-}
-
 // Returns the lowest limit, from `at_least` up, that lets the record take some layout.
-pub fn limit_needed(schema: Schema, record: [u8], at_least: Size) -> Size {
+pub fn flaws_needed(schema: Schema, record: [u8], at_least: Size) -> Size {
   claim result >= at_least and has_layout_within(schema, record, result)
   claim result == at_least or not has_layout_within(schema, record, result - 1)
 

@@ -188,7 +188,7 @@ pub fn flaw_counts(of: Schema, record: [u8]) -> List<Int> {
 }
 
 // Returns the layouts that the record may take.
-pub fn fitting_layouts(of: Schema, record: [u8], max_flaws: Int = 0) -> List<Int> {
+pub fn layouts_it_may_take(of: Schema, record: [u8], max_flaws: Int = 0) -> List<Int> {
   counts = flaw_counts(of, record)
   allowed = if counts.has(0) { 0 } else { max_flaws }
   List.filled_by(counts.size, layout => layout).filter(layout => counts[layout] <= allowed)

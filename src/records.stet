@@ -8,7 +8,7 @@ import ./choice { ChoiceModel }
 import ./clues { ClueFinder }
 import ./doubts { Doubt }
 import ./field_coder { Coding, FieldCoder }
-import ./flaws { MaxFlaws }
+import ./flaws { MaxFlaws, Shortlist }
 import ./layout_rules { can_represent, could_be, is_within, may_take }
 import ./layouts { Schema }
 import ./model { Model, Reader, Table, Writer }
@@ -68,33 +68,39 @@ fn Quote.beats(self, other: Quote) -> Bool {
   @bits < other.bits or (@bits == other.bits and @choice_bits < other.choice_bits)
 }
 
-// Prices all that depends on the record's layout, but stops once that's more than `limit`.
+// Prices all that depends on the record's layout, but stops once that's more than `max_bits`.
 simd fn RecordModel.quote(
   self,
   edit writer: Writer,
   layout: Size,
   record: [u8],
-  limit: F64,
+  max_bits: F64,
 ) -> Quote {
   // It leaves no trace, or the expander would learn something else.
   claim if (old writer).is_at_rest() { identical(writer, old writer) }
   claim result.layout == layout
   claim if (old writer).is_at_rest() and @full_quote(old writer, layout, record) is some(full) {
-    result.choice_bits == full.choice_bits and is_bits_or_past(result.bits, full.bits, limit)
+    result.choice_bits == full.choice_bits and is_bits_or_past(result.bits, full.bits, max_bits)
   }
 
   writer.start_trial()
   @choice.write(edit writer, record, layout)
   choice_bits = writer.trial_bits
-  try_fields(@layouts[layout], edit writer, record, @above, limit)
+  try_fields(@layouts[layout], edit writer, record, @above, max_bits)
   Quote { layout, bits: writer.end_trial(), choice_bits }
 }
 
-inline fn try_fields(run: [FieldCoder], edit trial: Writer, record: [u8], above: [u8], limit: F64) {
+inline fn try_fields(
+  run: [FieldCoder],
+  edit trial: Writer,
+  record: [u8],
+  above: [u8],
+  max_bits: F64,
+) {
   claim trial.carries_on_from(old trial)
   claim if (old trial).is_trying()
       and bits_after(run, old trial, record, above, Coding {}) is some(bits) {
-    is_bits_or_past(trial.trial_bits, bits, limit)
+    is_bits_or_past(trial.trial_bits, bits, max_bits)
   }
 
   spec whole = bits_after(run, trial, record, above, Coding {})
@@ -104,41 +110,34 @@ inline fn try_fields(run: [FieldCoder], edit trial: Writer, record: [u8], above:
       identical(whole, bits_after(run[at..], trial, record, above, coding))
     }
 
-    if trial.trial_bits > limit { return }
+    if trial.trial_bits > max_bits { return }
     coding = field.write(edit trial, record, above, coding)
   }
 }
 
-// Returns the cheapest of the layouts that fit, which it may reorder.
-simd fn RecordModel.cheapest(
-  self,
-  edit writer: Writer,
-  edit fitting: [Size],
-  record: [u8],
-) -> Size {
-  claim (old fitting).has(result) and is_permutation(fitting, old fitting)
+// Returns the cheapest of the layouts that the record may take, which it may reorder.
+simd fn RecordModel.cheapest(self, edit writer: Writer, edit among: [Size], record: [u8]) -> Size {
+  claim (old among).has(result) and is_permutation(among, old among)
   claim if (old writer).is_at_rest() {
-    identical(writer, old writer) and @is_cheapest(result, old fitting, old writer, record)
+    identical(writer, old writer) and @is_cheapest(result, old among, old writer, record)
   }
 
-  if fitting.size == 1 { return fitting[0] }
+  if among.size == 1 { return among[0] }
 
   // The likeliest layout is priced first, so that the trials of the others can stop early.
-  likeliest = fitting.find_min_by(layout => @choice_bits(edit writer, layout, record))
-  fitting.swap(0, likeliest else panic("some layouts fit"))
-  var best = @quote(edit writer, fitting[0], record, F64.infinity())
-  for at in 1..fitting.size {
+  likeliest = among.find_min_by(layout => @choice_bits(edit writer, layout, record))
+  among.swap(0, likeliest else panic("there are several to choose from"))
+  var best = @quote(edit writer, among[0], record, F64.infinity())
+  for at in 1..among.size {
     invariant if (old writer).is_at_rest() { identical(writer, old writer) }
-    invariant if (old writer).is_at_rest() and @can_quote(fitting, old writer, record) {
+    invariant if (old writer).is_at_rest() and @can_quote(among, old writer, record) {
       @full_quote(old writer, best.layout, record) is some(full)
         and full.bits == best.bits
         and full.choice_bits == best.choice_bits
-        and every k in 0..at {
-          is_no_worse(best, @full_quote(old writer, fitting[k], record))
-        }
+        and every k in 0..at { is_no_worse(best, @full_quote(old writer, among[k], record)) }
     }
 
-    quote = @quote(edit writer, fitting[at], record, best.bits)
+    quote = @quote(edit writer, among[at], record, best.bits)
     if quote.beats(best) { best = quote }
   }
 
@@ -200,7 +199,7 @@ pub type Compressor {
   plain: Tally = Tally {},
   flaws_needed: Size = 0,
   // The layouts that the record that's being written may take.
-  fitting: List<Size> = [],
+  shortlist: Shortlist = Shortlist {},
 }
   claim @writer.is_at_rest()
 
@@ -266,17 +265,17 @@ simd fn Compressor.write(edit self, record: [u8]) -> Size? {
   }
 
   @record_number += 1
-  limit = flaws.find_fitting(@schema, record, @max_flaws, edit @fitting)
-  if @fitting.is_empty() {
+  @shortlist.refill(@schema, record, @max_flaws)
+  if @shortlist.layouts.is_empty() {
     @write_plain(record)
     return none
   }
 
   // The shared fields go first, as what's learned from them can change a layout's price.
   @write_shared(record)
-  layout = @state.cheapest(edit @writer, edit @fitting, record)
+  layout = @state.cheapest(edit @writer, edit @shortlist.layouts, record)
   @write_layout(record, layout)
-  doubts.count(edit @doubts, @schema, record, @record_number, layout, @fitting, limit)
+  doubts.count(edit @doubts, @schema, record, @record_number, layout, @shortlist)
   layout
 }
 
@@ -285,7 +284,7 @@ fn Compressor.write_plain(edit self, record: [u8]) {
   @writer.put_plain(record)
   @state.above.copy_from(record)
   @plain = @plain.and_one_more(@record_number)
-  @flaws_needed = flaws.limit_needed(@schema, record, @flaws_needed)
+  @flaws_needed = flaws.flaws_needed(@schema, record, @flaws_needed)
 }
 
 simd fn Compressor.write_shared(edit self, record: [u8]) {

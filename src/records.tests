@@ -64,7 +64,7 @@ test "each record takes the cheapest layout that it may take, or the likelier of
   var compressor = Compressor(schema, small_room(edit rng))
   for record in made_up.records(edit rng, schema, 200) {
     var prices = Map<Int, (F64, F64)>()
-    for layout in made_up.fitting_layouts(schema, record, compressor.max_flaws) {
+    for layout in made_up.layouts_it_may_take(schema, record, compressor.max_flaws) {
       prices[layout] = true_price(compressor, record, layout)
     }
 

@@ -4,11 +4,11 @@ part of records
 
 spec fn Compressor.should_take(self, layout: Size, record: [u8]) -> Bool {
   may_take(@schema, layout, record, @max_flaws)
-    and (every other in @fitting { may_take(@schema, other, record, @max_flaws) })
+    and (every other in @shortlist.layouts { may_take(@schema, other, record, @max_flaws) })
     and (every other in 0..@schema.layouts.size {
-      if may_take(@schema, other, record, @max_flaws) { @fitting.has(other) }
+      if may_take(@schema, other, record, @max_flaws) { @shortlist.layouts.has(other) }
     })
-    and @state.is_cheapest(layout, @fitting, @writer, record)
+    and @state.is_cheapest(layout, @shortlist.layouts, @writer, record)
 }
 
 spec fn RecordModel.is_cheapest(
@@ -80,7 +80,7 @@ fn with_field(
   (next, coding)
 }
 
-// A trial that stops early has already shown that the layout costs more than the limit.
-spec fn is_bits_or_past(found: F64, bits: F64, limit: F64) -> Bool {
-  found == bits or limit < found <= bits
+// A trial that stops early has already shown that the layout costs more than `max_bits`.
+spec fn is_bits_or_past(found: F64, bits: F64, max_bits: F64) -> Bool {
+  found == bits or max_bits < found <= bits
 }
