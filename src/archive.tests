@@ -68,8 +68,8 @@ test "a whole file comes back, and its report leaves only the framing unexplaine
   expect report.input_size == input.size and report.archive_size == archive.size
   fewest_flaws =
     records.map(record => made_up.flaw_counts(schema, record).min() else panic("no layout"))
-  expect report.plain_records() == fewest_flaws.count(count => count > max_flaws)
-  expect report.plain.records == report.plain_records()
+  expect report.plain.records == fewest_flaws.count(count => count > max_flaws)
+  expect report.shared.records + report.plain.records == records.size
   if fewest_flaws.find_where(count => count > max_flaws) is some(index) {
     expect report.plain.first == index + 1 and report.flaws_needed == fewest_flaws.max()
   }

@@ -14,7 +14,7 @@ import ./layouts { Schema }
 import ./model { Model, Reader, Table, Writer }
 import ./range_coder { Corrupt }
 import ./recents
-import ./report { Report, Section, Tally }
+import ./report { CouldBe, Report, Section, Tally }
 
 // What the models have room for. The archive's version fixes this, and only tests ask for less.
 pub data Room {
@@ -308,12 +308,13 @@ simd fn Compressor.write_layout(edit self, record: [u8], layout: Size) {
 }
 
 pub fn Compressor.report(self, archive_size: Int) -> Report {
-  var sections: List<Section> = [@section("shared", @counts.sum(), @state.shared_fields)]
+  var sections = List<Section>(), others = List<CouldBe>()
   for index, layout in @schema.layouts {
-    sections.push(Section {
-      ..@section("layout {layout.name}", @counts[index], @state.layouts[index]),
-      could_be: @doubts[index].tally,
-      could_be_flawed: @doubts[index].flawed_names(layout),
+    sections.push(@section("layout {layout.name}", @counts[index], @state.layouts[index]))
+    others.push(CouldBe {
+      layout: layout.name,
+      tally: @doubts[index].tally,
+      flawed_fields: @doubts[index].flawed_names(layout),
     })
   }
 
@@ -326,7 +327,9 @@ pub fn Compressor.report(self, archive_size: Int) -> Report {
     input_size: @input_size,
     archive_size,
     record_size: @schema.record_size,
-    sections,
+    shared: @section("shared", @counts.sum(), @state.shared_fields),
+    layouts: sections,
+    could_be: others,
     clue,
     choice_bits: @writer.bits_spent(@state.openings) + @state.choice.bits_spent(@writer),
     plain: @plain,

@@ -266,7 +266,8 @@ test "the report has each flaw of each record in the layout that it took, and no
   var compressor = Compressor(schema, small_room(edit rng))
   records = made_up.records(edit rng, schema, 200)
   taken = records.map(record => compressor.write(record))
-  for index, section in compressor.report(0).sections {
+  made = compressor.report(0)
+  for index, section in [made.shared] + made.layouts {
     run = if index == 0 { schema.shared_fields[..] } else { schema.layouts[index - 1].fields[..] }
     for at, field in run {
       numbers = List.filled_by(records.size, k => k + 1).filter(number => {
@@ -342,7 +343,7 @@ test "bits are charged to the field and the model that spent them" {
 
   var compressor = Compressor(schema)
   coded = compressor.compress(block)
-  for index, field in compressor.report(coded.size).sections[1].fields {
+  for index, field in compressor.report(coded.size).layouts[0].fields {
     for part in report.Part.all {
       bits = field.bits.of(part) / 3000.0
       if index == noise.field and part == noise.part {

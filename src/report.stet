@@ -26,24 +26,21 @@ fn Tally.text(self) -> Text {
 pub data FieldCost { name: Text, start: Size, size: Size, bits: Bits, flawed: Tally = Tally {} }
 
 // The shared fields, or a layout's.
-pub data Section {
-  name: Text,
-  records: Int,
-  fields: List<FieldCost>,
-  // The records that took another layout but could be this one, and its fields that are flawed in
-  // any of them.
-  could_be: Tally = Tally {},
-  could_be_flawed: List<Text> = [],
-}
+pub data Section { name: Text, records: Int, fields: List<FieldCost> }
 
 pub fn Section.bits(self) -> F64 { @fields.sum(field => field.bits.total()) }
+
+// The records that took another layout but could be this one, and its fields that are flawed in any
+// of them.
+pub data CouldBe { layout: Text, tally: Tally, flawed_fields: List<Text> }
 
 pub data Report {
   input_size: Int,
   archive_size: Int,
   record_size: Size,
-  // The shared fields come first.
-  sections: List<Section>,
+  shared: Section,
+  layouts: List<Section>,
+  could_be: List<CouldBe> = [],
   // The field that gives the layout away, if one does.
   clue: Text?,
   choice_bits: F64,
@@ -55,22 +52,23 @@ pub data Report {
 }
 
 pub fn Report.records(self) -> Int { @input_size / @record_size }
-pub fn Report.plain_records(self) -> Int { @records() - @sections[0].records }
+fn Report.sections(self) -> List<Section> { [@shared] + @layouts }
 
-pub fn Report.plain_bits(self) -> F64 {
-  8.0 * F64(@input_size - @sections[0].records * @record_size)
-}
+pub fn Report.plain_bits(self) -> F64 { 8.0 * F64(@input_size - @shared.records * @record_size) }
 
 // The archive's copy of the layouts, its checksums and the ends of its blocks.
 pub fn Report.framing_bits(self) -> F64 {
-  8.0 * F64(@archive_size) - @sections.sum(section => section.bits()) - @choice_bits - @plain_bits()
+  8.0 * F64(@archive_size)
+    - @sections().sum(section => section.bits())
+    - @choice_bits
+    - @plain_bits()
 }
 
 pub fn Report.text(self) -> Text {
   var rows: List<List<Text>> = [["field", "bytes", "records", "bits", "each"]]
   parts = Part.all.filter(part => @allows_flaws or part is not :flawed)
   rows[0].append(parts.map(part => "{part.name}"))
-  for section in @sections {
+  for section in @sections() {
     if section.fields.is_empty() and section.records == 0 { continue }
     rows.push(summary_row(section.name, section.records, section.bits()))
     if section.records == 0 { continue }
@@ -78,7 +76,7 @@ pub fn Report.text(self) -> Text {
   }
 
   rows.push(summary_row("choice of layout", @records(), @choice_bits))
-  rows.push(summary_row("plain bytes", @plain_records(), @plain_bits()))
+  rows.push(summary_row("plain bytes", @plain.records, @plain_bits()))
   rows.push(["framing", "", "", whole(@framing_bits())])
   rows.push(summary_row("total", @records(), 8.0 * F64(@archive_size)))
 
@@ -93,7 +91,7 @@ fn Report.closing_lines(self) -> List<Text> {
   var lines: List<Text> = ["{bytes(@input_size)} became {bytes(@archive_size)}."]
   if @clue is some(name) {
     lines.push("The best clue to a record's layout is its field {name}.")
-  } else if @sections.size > 2 and @sections[0].records > 0 {
+  } else if @layouts.size > 1 and @shared.records > 0 {
     lines.push("No field was a clearly better clue to a record's layout than the layout before it.")
   }
 
@@ -107,7 +105,7 @@ fn Report.closing_lines(self) -> List<Text> {
   }
 
   lines.append(@flaw_lines())
-  lines.append(@sections.filter_map(section => section.doubt_line()))
+  lines.append(@could_be.filter_map(could_be => could_be.line()))
   if @plain.records > 0 {
     lines.push("Plain: {@plain.text()}. With --flaws {@flaws_needed} there would be none.")
   }
@@ -117,33 +115,33 @@ fn Report.closing_lines(self) -> List<Text> {
 
 // The field with the most records comes first, and ties stay in the table's order.
 fn Report.flaw_lines(self) -> List<Text> {
-  var lines = List<(Int, Text)>()
-  for index, section in @sections {
-    for field in section.fields {
-      if field.flawed.records == 0 { continue }
-      name = if index == 0 {
-        "shared field {field.name}"
-      } else {
-        "field {field.name} of {section.name}"
-      }
-
-      place = "bytes {field.start + 1}-{field.start + field.size}"
-      lines.push((field.flawed.records, "Flawed {name} ({place}): {field.flawed.text()}."))
-    }
+  var lines = @shared.fields.filter_map(field => field.flaw_line("shared field {field.name}"))
+  for layout in @layouts {
+    lines.append(
+      layout.fields.filter_map(field => field.flaw_line("field {field.name} of {layout.name}"))
+    )
   }
 
-  lines.sorted_by(line => -line.0).map(line => line.1)
+  lines.sorted_by(line => -line.records).map(line => line.text)
 }
 
-fn Section.doubt_line(self) -> Text? {
-  if @could_be.records == 0 { return none }
-  ending = if @could_be_flawed.is_empty() {
+data FlawLine { records: Int, text: Text }
+
+fn FieldCost.flaw_line(self, title: Str) -> FlawLine? {
+  if @flawed.records == 0 { return none }
+  place = "bytes {@start + 1}-{@start + @size}"
+  FlawLine { records: @flawed.records, text: "Flawed {title} ({place}): {@flawed.text()}." }
+}
+
+fn CouldBe.line(self) -> Text? {
+  if @tally.records == 0 { return none }
+  ending = if @flawed_fields.is_empty() {
     ""
   } else {
-    ", with flaws in {@could_be_flawed.join(", ")}"
+    ", with flaws in {@flawed_fields.join(", ")}"
   }
 
-  "Could be {@name}: {@could_be.text()}{ending}."
+  "Could be layout {@layout}: {@tally.text()}{ending}."
 }
 
 fn summary_row(name: Str, records: Int, bits: F64) -> List<Text> {

@@ -9,8 +9,8 @@ test "a report, worked by hand" {
     input_size: 1003,
     archive_size: 150,
     record_size: 10,
-    sections: [
-      Section { name: "shared", records: 98, fields: [cost("type", 1, [(:form, 49.0)])] },
+    shared: Section { name: "shared", records: 98, fields: [cost("type", 1, [(:form, 49.0)])] },
+    layouts: [
       Section {
         name: "layout pay",
         records: 98,
@@ -49,7 +49,8 @@ test "the last column is for flawed values, if they're allowed" {
     input_size: 1000,
     archive_size: 100,
     record_size: 10,
-    sections: [Section { name: "shared", records: 100, fields: [amount] }],
+    shared: Section { name: "shared", records: 100, fields: [amount] },
+    layouts: [],
     clue: none,
     choice_bits: 0.0,
     allows_flaws: true,
@@ -73,8 +74,8 @@ test "flawed fields come after the closing lines, the commonest first, and ties 
     input_size: 5001 * 2000 + 1,
     archive_size: 100,
     record_size: 2000,
-    sections: [
-      Section { name: "shared", records: 5000, fields: shared_fields[..] },
+    shared: Section { name: "shared", records: 5000, fields: shared_fields[..] },
+    layouts: [
       Section { name: "layout pay", records: 4000, fields: pay[..] },
       Section { name: "layout note", records: 1000, fields: [flawed("body", 3, 9, 1, 1)] },
     ],
