@@ -4,7 +4,7 @@ import ./fields { FieldModel, Form }
 import ./kinds { field_holds }
 import ./layouts { Charset, Field, Schema }
 import ./model { Model, Pool, Reader, Table, Writer }
-import ./report { FieldCost, Tally }
+import ./report { FieldCost }
 
 // How a value was coded. The default stands for the field before the first.
 pub data Coding { form: Form = :spelled, is_flawed: Bool = false }
@@ -17,13 +17,7 @@ type FlawModel { charset: Charset, marks: Table, values: FieldModel }
 const max_flawed_bytes = 1 << 15
 const max_total_flawed_bytes = 1 << 23
 
-pub type FieldCoder {
-  sound: FieldModel,
-  flaws: FlawModel? = none,
-  was_flawed: Bool = false,
-  // The records in which the field was stored as flawed. Only the compressor counts these.
-  pub flawed: Tally = Tally {},
-}
+pub type FieldCoder { sound: FieldModel, flaws: FlawModel? = none, was_flawed: Bool = false }
 
 pub fn FieldCoder.new(
   edit model: Model,
@@ -109,7 +103,7 @@ pub inline fn FieldCoder.remember(edit self, record: [u8], coding: Coding) {
 }
 
 pub fn FieldCoder.cost(self, writer: Writer) -> FieldCost {
-  var cost = FieldCost { ..@sound.cost(writer), flawed: @flawed }
+  var cost = @sound.cost(writer)
   if @flaws is some(flaws) {
     cost.bits.add(:form, writer.bits_spent(flaws.marks))
     cost.bits.add(:flawed, flaws.values.cost(writer).bits.total())

@@ -6,7 +6,7 @@ part proofs/records
 
 import ./choice { ChoiceModel }
 import ./clues { ClueFinder }
-import ./doubts { Doubt }
+import ./counts { Counts, SectionCounts }
 import ./field_coder { Coding, FieldCoder }
 import ./flaws { MaxFlaws, Shortlist }
 import ./layout_rules { can_represent, could_be, is_within, may_take }
@@ -14,7 +14,7 @@ import ./layouts { Schema }
 import ./model { Model, Reader, Table, Writer }
 import ./range_coder { Corrupt }
 import ./recents
-import ./report { CouldBe, Report, Section, Tally }
+import ./report { CouldBe, FieldCost, Report, Section }
 
 // What the models have room for. The archive's version fixes this, and only tests ask for less.
 pub data Room {
@@ -157,20 +157,27 @@ simd fn write_fields(
   edit writer: Writer,
   record: [u8],
   above: [u8],
+  edit counted: SectionCounts,
   record_number: Int,
 ) {
+  require counted.flawed.size == run.size
+
   claim writer.carries_on_from(old writer)
 
   // The record is counted for just those fields that are flawed in it.
-  claim every at, before in old run {
-    run[at].flawed.records == before.flawed.records + Int(before.finds_flaw_in(record))
+  claim every at, field in old run {
+    counted.flawed[at].records
+      == (old counted).flawed[at].records + Int(field.finds_flaw_in(record))
   }
 
+  counted.records += 1
   var coding = Coding {}
-  for edit field in run {
+  for at, edit field in run {
     coding = field.write(edit writer, record, above, coding)
     field.remember(record, coding)
-    if coding.is_flawed { field.flawed = field.flawed.and_one_more(record_number) }
+    if coding.is_flawed {
+      counted.flawed[at] = counted.flawed[at].and_one_more(record_number)
+    }
   }
 }
 
@@ -188,16 +195,7 @@ pub type Compressor {
   state: RecordModel,
   writer: Writer,
   finder: ClueFinder,
-  input_size: Int = 0,
-  // The number of the record that's being written, counting from 1.
-  record_number: Int = 0,
-  // How many records have taken each layout.
-  counts: List<Int>,
-  // For each layout, the records that took another but could be that one.
-  doubts: List<Doubt>,
-  // The records that have taken none, and the lowest `max_flaws` that would have let them all.
-  plain: Tally = Tally {},
-  flaws_needed: Size = 0,
+  counts: Counts,
   // The layouts that the record that's being written may take.
   shortlist: Shortlist = Shortlist {},
 }
@@ -206,10 +204,8 @@ pub type Compressor {
 pub fn Compressor.new(take schema: Schema, room: Room = Room {}) -> Compressor {
   var model = Model()
   state = RecordModel(edit model, schema, room)
-  counts = List.filled(schema.layouts.size, 0)
   Compressor {
-    counts,
-    doubts: schema.layouts.map(layout => Doubt(layout)),
+    counts: Counts(schema),
     finder: ClueFinder(schema.shared_fields),
     schema,
     max_flaws: room.max_flaws,
@@ -227,7 +223,7 @@ pub fn Compressor.compress(edit self, block: [u8]) -> List<u8> {
   for record in block[..whole_size].chunks(@schema.record_size) { _ = @write(record) }
 
   @writer.put_plain(block[whole_size..])
-  @input_size += block.size
+  @counts.input_size += block.size
   coded = @writer.finish_block()
   if coded.size > max_coded_size(block.size) {
     panic("the expander would refuse a block this long")
@@ -258,13 +254,13 @@ simd fn Compressor.write(edit self, record: [u8]) -> Size? {
   }
 
   // It's counted once for each other layout that it could be, and for no others.
-  claim every other, before in old @doubts {
-    @doubts[other].tally.records
+  claim every other, before in old @counts.could_be {
+    @counts.could_be[other].tally.records
       == before.tally.records
         + Int(result is some(layout) and could_be(@schema, other, layout, record))
   }
 
-  @record_number += 1
+  @counts.record_number += 1
   @shortlist.refill(@schema, record, @max_flaws)
   if @shortlist.layouts.is_empty() {
     @write_plain(record)
@@ -275,7 +271,7 @@ simd fn Compressor.write(edit self, record: [u8]) -> Size? {
   @write_shared(record)
   layout = @state.cheapest(edit @writer, edit @shortlist.layouts, record)
   @write_layout(record, layout)
-  doubts.count(edit @doubts, @schema, record, @record_number, layout, @shortlist)
+  @counts.add_could_be(@schema, record, layout, @shortlist)
   layout
 }
 
@@ -283,8 +279,7 @@ fn Compressor.write_plain(edit self, record: [u8]) {
   @writer.put(@state.openings, 0, Int(Opening.plain))
   @writer.put_plain(record)
   @state.above.copy_from(record)
-  @plain = @plain.and_one_more(@record_number)
-  @flaws_needed = flaws.flaws_needed(@schema, record, @flaws_needed)
+  @counts.add_plain(@schema, record)
 }
 
 simd fn Compressor.write_shared(edit self, record: [u8]) {
@@ -295,27 +290,36 @@ simd fn Compressor.write_shared(edit self, record: [u8]) {
     @state.choice.write_clue(edit @writer, @finder.best)
   }
 
-  write_fields(edit @state.shared_fields, edit @writer, record, @state.above, @record_number)
+  write_fields(
+    edit @state.shared_fields,
+    edit @writer,
+    record,
+    @state.above,
+    edit @counts.shared,
+    @counts.record_number,
+  )
 }
 
 simd fn Compressor.write_layout(edit self, record: [u8], layout: Size) {
   @state.choice.write(edit @writer, record, layout)
-  write_fields(edit @state.layouts[layout], edit @writer, record, @state.above, @record_number)
+  write_fields(
+    edit @state.layouts[layout],
+    edit @writer,
+    record,
+    @state.above,
+    edit @counts.layouts[layout],
+    @counts.record_number,
+  )
   @state.above.copy_from(record)
-  @counts[layout] += 1
   @finder.learn(@schema.shared_fields, record, @state.choice.last_layout, layout)
   @state.choice.remember(layout)
 }
 
 pub fn Compressor.report(self, archive_size: Int) -> Report {
   var sections = List<Section>(), others = List<CouldBe>()
-  for index, layout in @schema.layouts {
-    sections.push(@section("layout {layout.name}", @counts[index], @state.layouts[index]))
-    others.push(CouldBe {
-      layout: layout.name,
-      tally: @doubts[index].tally,
-      flawed_fields: @doubts[index].flawed_names(layout),
-    })
+  for at, layout in @schema.layouts {
+    sections.push(@section("layout {layout.name}", @state.layouts[at], @counts.layouts[at]))
+    others.push(@counts.could_be[at].named(layout))
   }
 
   clue: Text? = match @state.choice.current_clue() {
@@ -324,22 +328,26 @@ pub fn Compressor.report(self, archive_size: Int) -> Report {
   }
 
   Report {
-    input_size: @input_size,
+    input_size: @counts.input_size,
     archive_size,
     record_size: @schema.record_size,
-    shared: @section("shared", @counts.sum(), @state.shared_fields),
+    shared: @section("shared", @state.shared_fields, @counts.shared),
     layouts: sections,
     could_be: others,
     clue,
     choice_bits: @writer.bits_spent(@state.openings) + @state.choice.bits_spent(@writer),
-    plain: @plain,
-    flaws_needed: @flaws_needed,
+    plain: @counts.plain,
+    flaws_needed: @counts.flaws_needed,
     allows_flaws: @max_flaws > 0,
   }
 }
 
-fn Compressor.section(self, name: Str, records: Int, run: [FieldCoder]) -> Section {
-  Section { name, records, fields: run.map(field => field.cost(@writer)) }
+fn Compressor.section(self, name: Str, run: [FieldCoder], counted: SectionCounts) -> Section {
+  fields = List.filled_by(run.size, at => {
+    FieldCost { ..run[at].cost(@writer), flawed: counted.flawed[at] }
+  })
+
+  Section { name, records: counted.records, fields }
 }
 
 pub type Expander { record_size: Size, state: RecordModel, reader: Reader }

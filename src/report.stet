@@ -54,7 +54,10 @@ pub data Report {
 pub fn Report.records(self) -> Int { @input_size / @record_size }
 fn Report.sections(self) -> List<Section> { [@shared] + @layouts }
 
-pub fn Report.plain_bits(self) -> F64 { 8.0 * F64(@input_size - @shared.records * @record_size) }
+// The bytes after the last whole record.
+fn Report.left_over(self) -> Int { @input_size % @record_size }
+
+pub fn Report.plain_bits(self) -> F64 { 8.0 * F64(@plain.records * @record_size + @left_over()) }
 
 // The archive's copy of the layouts, its checksums and the ends of its blocks.
 pub fn Report.framing_bits(self) -> F64 {
@@ -95,9 +98,8 @@ fn Report.closing_lines(self) -> List<Text> {
     lines.push("No field was a clearly better clue to a record's layout than the layout before it.")
   }
 
-  left_over = @input_size % @record_size
-  if left_over > 0 {
-    lines.push("The input ends with {bytes(left_over)} of a record. Is the record size right?")
+  if @left_over() > 0 {
+    lines.push("The input ends with {bytes(@left_over())} of a record. Is the record size right?")
   }
 
   if @has_large_layouts {
