@@ -1,4 +1,4 @@
-// The archive's format. It's `magic`, and then frames:
+// The archive's format. It's "OVLD", a byte for its version, and then frames:
 //
 //   4 bytes   how many bytes of records the frame stands for
 //   4 bytes   the size of its payload
@@ -11,15 +11,13 @@
 import crc { crc32 }
 import ./flaws { MaxFlaws }
 import ./layouts { Schema }
-import ./records { Compressor, Expander, Room }
+import ./records { Compressor, Expander }
 import ./report { Report }
+import ./versions { Version }
 
-// The last byte is the format's version. Any change to what a model learns needs a new one. No
-// checksum covers it, so versions differ in at least two bits, and there's no 3, 5 or 6.
-const magic = [u8('O'), 'V', 'L', 'D', 4]
-const magic_with_flaws = [u8('O'), 'V', 'L', 'D', 7]
-const version_2_magic = [u8('O'), 'V', 'L', 'D', 2]
-const version_1_magic = [u8('O'), 'V', 'L', 'D', 1]
+const magic_size = 5
+
+fn magic(version: Version) -> [u8; magic_size] { [u8('O'), 'V', 'L', 'D', version.number] }
 
 const frame_head_size = 16
 const max_block_size = 1 << 18
@@ -88,12 +86,12 @@ pub fn compress<E>(
   max_flaws: MaxFlaws = 0,
   block_limit: Size = max_block_size,
 ) -> Report fails E | layouts.Mistake {
-  var compressor = Compressor(layouts.parse(layouts_text), Room { max_flaws })
+  var compressor = Compressor(layouts.parse(layouts_text), max_flaws)
   text = layouts.squeezed(layouts_text)
   has_large_layouts = is_long(text) or is_wide(compressor.schema)
   var checksum = crc32(0, text)
-  write(if max_flaws == 0 { magic } else { magic_with_flaws })
-  var written = magic.size + Frame { size: 0, checksum, payload: text.into_bytes() }.write_to(write)
+  write(magic(compressor.version))
+  var written = magic_size + Frame { size: 0, checksum, payload: text.into_bytes() }.write_to(write)
 
   block_size = block_limit - block_limit % compressor.schema.record_size
   loop {
@@ -114,9 +112,10 @@ pub fn expand<E>(
   write: fn([u8]) fails E,
   allows_large: Bool = false,
 ) fails E | Damage {
-  room = room_for(read(magic.size)) else fail Damage.not_an_archive
+  version = read_version(read)
   first = read_head(read)
-  var expander = Expander(read_schema(read, first, allows_large), room), checksum = first.checksum
+  var expander = Expander(read_schema(read, first, allows_large), version)
+  var checksum = first.checksum
   loop {
     Frame { size, checksum: expected, payload } = read_frame(read)
     if size == 0 {
@@ -133,12 +132,9 @@ pub fn expand<E>(
   if not read(1).is_empty() { fail Damage.trailing_bytes }
 }
 
-// Returns the models' room in an archive that starts this way, or none if it's no known version.
-fn room_for(start: [u8]) -> Room? {
-  // Version 2 only lacks the overpunched signs of ASCII, which it never put in a number.
-  if start == magic or start == version_2_magic { return Room {} }
-  if start == magic_with_flaws { return Room { max_flaws: layouts.max_record_size } }
-  if start == version_1_magic { Room { has_buckets: false } } else { none }
+fn read_version<E>(read: fn(Size) -> List<u8> fails E) -> Version fails E | Damage {
+  start = read(magic_size)
+  Version.all.first_where(version => start == magic(version)) else fail Damage.not_an_archive
 }
 
 fn read_schema<E>(read: fn(Size) -> List<u8> fails E, head: Head, allows_large: Bool) -> Schema

@@ -77,7 +77,7 @@ test "a whole file comes back, and its report leaves only the framing unexplaine
   // The report works its framing out as what's left over, so this counts it. The coder ends each
   // block with 32 to 64 bits.
   blocks = input.size.ceil_div(block_size)
-  known_bits = 8 * (magic.size + layouts.squeezed(text).size + 16 * (blocks + 2))
+  known_bits = 8 * (magic_size + layouts.squeezed(text).size + 16 * (blocks + 2))
   block_ends = report.framing_bits() - F64(known_bits)
   expect 31.9 * F64(blocks) <= block_ends <= 64.1 * F64(blocks)
 }
@@ -87,13 +87,13 @@ test "an archive with any bit changed is refused" {
   for bit in 0..8 * archive.size {
     var changed = copy archive
     changed[bit / 8] ^= u8(1) << (bit % 8)
-    expect refusal(changed) == if bit / 8 < magic.size { :not_an_archive } else { :corrupt }
+    expect refusal(changed) == if bit / 8 < magic_size { :not_an_archive } else { :corrupt }
   }
 }
 
 test "an archive that's cut short anywhere, or has more after it, is refused" {
   archive = compressed(two_layouts, sample, each(0, 1))
-  for size in magic.size..archive.size { expect refusal(archive[..size]) == :cut_short }
+  for size in magic_size..archive.size { expect refusal(archive[..size]) == :cut_short }
   expect refusal([]) == :not_an_archive
   expect refusal(archive + [0]) == :trailing_bytes
   expect refusal(archive) is none
@@ -101,7 +101,7 @@ test "an archive that's cut short anywhere, or has more after it, is refused" {
 
 test "an archive that has lost or repeated a whole frame is refused" {
   archive = compressed(two_layouts, sample, each(0, 1))
-  var at: Size = magic.size, frames = 0
+  var at: Size = magic_size, frames = 0
   while at < archive.size {
     start = at
     head = read_head(n => next_bytes(archive, edit at, n))
@@ -124,8 +124,8 @@ fn frame(size: Int, checksum: u32, payload: [u8]) -> List<u8> {
   concat([head(size, payload.size, checksum), payload])
 }
 
-fn opening(text: [u8], start: [u8] = magic) -> List<u8> {
-  concat([start, frame(0, crc32(0, text), text)])
+fn opening(text: [u8], version: Version = :overpunched) -> List<u8> {
+  concat([magic(version), frame(0, crc32(0, text), text)])
 }
 
 fn ending(text: [u8], records: [u8]) -> List<u8> { frame(0, crc32(crc32(0, text), records), []) }
@@ -136,9 +136,9 @@ fn coded_sample() -> List<u8> {
 }
 
 // Returns an archive whose one block says that it holds `records`.
-fn forged(text: [u8], records: [u8], payload: [u8], start: [u8] = magic) -> List<u8> {
+fn forged(text: [u8], records: [u8], payload: [u8], version: Version = :overpunched) -> List<u8> {
   block = frame(records.size, crc32(crc32(0, text), records), payload)
-  concat([opening(text, start), block, ending(text, records)])
+  concat([opening(text, version), block, ending(text, records)])
 }
 
 expect expanded(forged(two_layouts, sample, coded_sample())) == sample
@@ -179,7 +179,7 @@ test "a block whose size isn't its payload's is refused" {
 
 test "the first frame can't have records, and the last can't have a payload" {
   checksum = crc32(0, two_layouts)
-  first = concat([magic, frame(4, checksum, two_layouts)])
+  first = concat([magic(:overpunched), frame(4, checksum, two_layouts)])
   expect refusal(first + ending(two_layouts, [])) == :corrupt
   expect refusal(opening(two_layouts) + frame(0, checksum, [0])) == :corrupt
 }
@@ -208,17 +208,16 @@ test "a forged block is refused without a crash, whatever the layouts" (seed: u6
   schema = layouts.parse(text)
   records = made_up.records(edit rng, schema, 30).join([])
   max_flaws = made_up.max_flaws(edit rng)
-  start = if max_flaws == 0 { magic } else { magic_with_flaws }
-  var compressor = Compressor(schema, Room { max_flaws })
+  var compressor = Compressor(schema, max_flaws)
   coded = compressor.compress(records)
   for _ in 0..4 {
     payload = coded[..rng.below(coded.size - 8)] + made_up.noise(edit rng, rng.between(8, 200))
-    expect refusal(forged(text, rng.bytes(records.size), payload, start)) == :corrupt
+    expect refusal(forged(text, rng.bytes(records.size), payload, compressor.version)) == :corrupt
   }
 
   // The block is sound, but it was coded for other layouts.
   other_text = made_up.layouts_text(edit rng)
-  expect refusal(forged(other_text, rng.bytes(records.size), coded, start)) == :corrupt
+  expect refusal(forged(other_text, rng.bytes(records.size), coded, compressor.version)) == :corrupt
 }
 
 type Unplugged {}
@@ -246,8 +245,8 @@ fn many_layouts(record_size: Int, count: Int) -> Text {
 }
 
 test "layouts past any of the limits are refused, before their models are made" {
-  expect refusal(concat([magic, head(0, 1_000_000, 0)])) == :cut_short
-  expect refusal(concat([magic, head(0, 1_000_001, 0)])) == :large_layouts
+  expect refusal(concat([magic(:overpunched), head(0, 1_000_000, 0)])) == :cut_short
+  expect refusal(concat([magic(:overpunched), head(0, 1_000_001, 0)])) == :large_layouts
   expect refusal(opening("record 1{"\n".repeat(9_999)}layout a")) == :cut_short
   expect refusal(opening("record 1{"\n".repeat(10_000)}layout a")) == :large_layouts
   expect not is_wide(layouts.parse(many_layouts(32_000, 125)))

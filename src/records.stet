@@ -15,18 +15,14 @@ import ./model { Model, Reader, Table, Writer }
 import ./range_coder { Corrupt }
 import ./recents
 import ./report { CouldBe, FieldCost, Report, Section }
+import ./versions { Version }
 
-// What the models have room for. The archive's version fixes this, and only tests ask for less.
+// What the models have room for. These sizes are part of the format, and only tests ask for less.
 pub data Room {
   // All text fields share 2^16 contexts, which take 2.6 MB.
   text_pool_bits: Int = 16,
   // The most recent values that a field keeps.
   slots: Size = recents.max_slots,
-  // Whether the odds of layouts are kept in buckets, as they have been since version 2.
-  has_buckets: Bool = true,
-  // The most flaws that a record may have in its layout. Fields have models for their flaws if this
-  // is above 0, which is all that an expander has to know of it.
-  max_flaws: MaxFlaws = 0,
 }
 
 // `new_clue` is followed by the clue's number, and then goes on like `laid_out`.
@@ -42,18 +38,17 @@ type RecordModel {
   above: List<u8>,
 }
 
-fn RecordModel.new(edit model: Model, schema: Schema, room: Room) -> RecordModel {
+fn RecordModel.new(edit model: Model, schema: Schema, version: Version, room: Room) -> RecordModel {
   pool = model.add_pool(room.text_pool_bits)
-  allows_flaws = room.max_flaws > 0
   RecordModel {
     openings: model.add_table(1, Opening.all.size),
     shared_fields: schema.shared_fields.map(
-      field => FieldCoder(edit model, field, schema, pool, room.slots, allows_flaws)
+      field => FieldCoder(edit model, field, schema, pool, room.slots, version.allows_flaws)
     ),
-    choice: ChoiceModel(edit model, schema, room.has_buckets),
+    choice: ChoiceModel(edit model, schema, version.has_buckets),
     layouts: schema.layouts.map(layout => {
       layout.fields.map(
-        field => FieldCoder(edit model, field, schema, pool, room.slots, allows_flaws)
+        field => FieldCoder(edit model, field, schema, pool, room.slots, version.allows_flaws)
       )
     }),
     above: List.filled(schema.record_size, u8(0)),
@@ -191,6 +186,7 @@ simd fn read_fields(edit run: [FieldCoder], edit reader: Reader, edit record: [u
 
 pub type Compressor {
   pub readonly schema: Schema,
+  pub readonly version: Version,
   max_flaws: MaxFlaws,
   state: RecordModel,
   writer: Writer,
@@ -201,14 +197,20 @@ pub type Compressor {
 }
   claim @writer.is_at_rest()
 
-pub fn Compressor.new(take schema: Schema, room: Room = Room {}) -> Compressor {
+pub fn Compressor.new(
+  take schema: Schema,
+  max_flaws: MaxFlaws = 0,
+  room: Room = Room {},
+) -> Compressor {
+  version = Version.written_for(max_flaws)
   var model = Model()
-  state = RecordModel(edit model, schema, room)
+  state = RecordModel(edit model, schema, version, room)
   Compressor {
     counts: Counts(schema),
     finder: ClueFinder(schema.shared_fields),
     schema,
-    max_flaws: room.max_flaws,
+    version,
+    max_flaws,
     state,
     writer: Writer(model),
   }
@@ -338,7 +340,7 @@ pub fn Compressor.report(self, archive_size: Int) -> Report {
     choice_bits: @writer.bits_spent(@state.openings) + @state.choice.bits_spent(@writer),
     plain: @counts.plain,
     flaws_needed: @counts.flaws_needed,
-    allows_flaws: @max_flaws > 0,
+    allows_flaws: @version.allows_flaws,
   }
 }
 
@@ -352,9 +354,9 @@ fn Compressor.section(self, name: Str, run: [FieldCoder], counted: SectionCounts
 
 pub type Expander { record_size: Size, state: RecordModel, reader: Reader }
 
-pub fn Expander.new(schema: Schema, room: Room = Room {}) -> Expander {
+pub fn Expander.new(schema: Schema, version: Version, room: Room = Room {}) -> Expander {
   var model = Model()
-  state = RecordModel(edit model, schema, room)
+  state = RecordModel(edit model, schema, version, room)
   Expander { record_size: schema.record_size, state, reader: Reader(model) }
 }
 

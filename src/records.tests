@@ -4,17 +4,25 @@ import ./made_up
 
 // With so little room, a few hundred records fill the models and push old things out of them.
 fn small_room(edit rng: random.Rng) -> Room {
-  Room {
-    text_pool_bits: rng.between(1, 8),
-    slots: rng.between(1, 20),
-    max_flaws: made_up.max_flaws(edit rng),
-  }
+  Room { text_pool_bits: rng.between(1, 8), slots: rng.between(1, 20) }
+}
+
+fn small_compressor(edit rng: random.Rng, schema: Schema) -> Compressor {
+  room = small_room(edit rng)
+  Compressor(schema, made_up.max_flaws(edit rng), room)
+}
+
+fn small_pair(edit rng: random.Rng, schema: Schema) -> (Compressor, Expander) {
+  room = small_room(edit rng)
+  compressor = Compressor(schema, made_up.max_flaws(edit rng), room)
+  expander = Expander(schema, compressor.version, room)
+  (compressor, expander)
 }
 
 test "every record comes back, whatever the layouts" (seed: u64) {
   var rng = random.new(seed)
-  (schema, room) = (made_up.schema(edit rng), small_room(edit rng))
-  var compressor = Compressor(schema, room), expander = Expander(schema, room)
+  schema = made_up.schema(edit rng)
+  var (compressor, expander) = small_pair(edit rng, schema)
   file = made_up.records(edit rng, schema, 600).join([]) + rng.bytes(rng.below(schema.record_size))
   for block in file.chunks(schema.record_size * rng.between(1, 200)) {
     expect expander.expand(compressor.compress(block), block.size) == block
@@ -38,7 +46,7 @@ test "unusual signs and blanks fit, and an invalid digit doesn't" {
 test "a record that was made for a layout is never stored as plain bytes" (seed: u64) {
   var rng = random.new(seed)
   schema = made_up.schema(edit rng)
-  var compressor = Compressor(schema, small_room(edit rng))
+  var compressor = small_compressor(edit rng, schema)
   for layout in 0..schema.layouts.size {
     expect compressor.write(made_up.record(edit rng, schema, layout)) is not none
   }
@@ -61,7 +69,7 @@ fn true_price(compressor: Compressor, record: [u8], layout: Size) -> (F64, F64) 
 test "each record takes the cheapest layout that it may take, or the likelier of two" (seed: u64) {
   var rng = random.new(seed)
   schema = made_up.schema(edit rng)
-  var compressor = Compressor(schema, small_room(edit rng))
+  var compressor = small_compressor(edit rng, schema)
   for record in made_up.records(edit rng, schema, 200) {
     var prices = Map<Int, (F64, F64)>()
     for layout in made_up.layouts_it_may_take(schema, record, compressor.max_flaws) {
@@ -76,7 +84,7 @@ test "each record takes the cheapest layout that it may take, or the likelier of
 
 test "a record takes a layout in which it has flaws only if it must, however cheap that is" {
   schema = layouts.parse("record 4 ascii\nlayout pay\nn zoned 2\nf filler 2\nlayout note\nt text 4")
-  var compressor = Compressor(schema, Room { max_flaws: each(1, 32_760) })
+  var compressor = Compressor(schema, max_flaws: each(1, 32_760))
   for _ in 0..50 { _ = compressor.write("12\t!") }
   for _ in 0..50 { expect compressor.write("NA\t!") == 0 }
   expect true_price(compressor, "NA!!", 0) < true_price(compressor, "NA!!", 1)
@@ -88,7 +96,7 @@ test "flaws in shared fields count toward the limit, and a field counts once" {
   (record, flaw_count) =
     each(("011205", 0), ("??1205", 1), ("01??05", 1), ("?112??", 2), ("??????", 3))
   max_flaws = each(0..4)
-  var compressor = Compressor(schema, Room { max_flaws })
+  var compressor = Compressor(schema, max_flaws)
   expect (compressor.write(record) is none) == (flaw_count > max_flaws)
 }
 
@@ -149,7 +157,7 @@ test "once a type code is known to give the layout away, the layout costs almost
   }
 
   schema = layouts.parse(text)
-  var compressor = Compressor(schema), expander = Expander(schema)
+  var compressor = Compressor(schema), expander = Expander(schema, compressor.version)
   expect expander.expand(compressor.compress(block), block.size) == block
   expect compressor.state.choice.current_clue() == :shared_field(1)
   expect compressor.state.choice.bits_spent(compressor.writer) < 2000.0 * 0.75  // It would be 4.3.
@@ -204,7 +212,7 @@ test "ASCII numbers shrink alike, however their signs are written" (seed: u64) {
       concat([number.zero_pad(size).bytes[..size - 1], [last]])
     })
 
-    var compressor = Compressor(schema), expander = Expander(schema)
+    var compressor = Compressor(schema), expander = Expander(schema, compressor.version)
     coded = compressor.compress(block)
     expect expander.expand(coded, block.size) == block
 
@@ -226,8 +234,7 @@ test "a damaged block is refused, and doesn't crash the expander" (seed: u64) {
   var rng = random.new(seed)
   schema = made_up.schema(edit rng)
   block = made_up.records(edit rng, schema, 20).join([])
-  room = small_room(edit rng)
-  var compressor = Compressor(schema, room), expander = Expander(schema, room)
+  var (compressor, expander) = small_pair(edit rng, schema)
   var coded = compressor.compress(block)
   coded[rng.below(coded.size)] ^= u8(rng.between(1, 255))
   expect expander.expand(coded, block.size) fails Corrupt {}
@@ -235,8 +242,8 @@ test "a damaged block is refused, and doesn't crash the expander" (seed: u64) {
 
 test "noise doesn't crash the expander, whatever it has learned" (seed: u64) {
   var rng = random.new(seed)
-  (schema, room) = (made_up.schema(edit rng), small_room(edit rng))
-  var compressor = Compressor(schema, room), expander = Expander(schema, room)
+  schema = made_up.schema(edit rng)
+  var (compressor, expander) = small_pair(edit rng, schema)
   block = made_up.records(edit rng, schema, rng.below(200)).join([])
   _ = expander.expand(compressor.compress(block), block.size)
 
@@ -253,7 +260,7 @@ test "noise doesn't crash the expander, whatever it has learned" (seed: u64) {
 test "the report accounts for all of a block but the coder's last 32 to 64 bits" (seed: u64) {
   var rng = random.new(seed)
   schema = made_up.schema(edit rng)
-  var compressor = Compressor(schema, small_room(edit rng))
+  var compressor = small_compressor(edit rng, schema)
   coded = compressor.compress(made_up.records(edit rng, schema, 30).join([]) + [7])
   expect 31.9 < compressor.report(coded.size).framing_bits() < 64.1
 }
@@ -263,7 +270,7 @@ test "the report has each flaw of each record in the layout that it took, and no
 ) {
   var rng = random.new(seed)
   schema = made_up.schema(edit rng)
-  var compressor = Compressor(schema, small_room(edit rng))
+  var compressor = small_compressor(edit rng, schema)
   records = made_up.records(edit rng, schema, 200)
   taken = records.map(record => compressor.write(record))
   made = compressor.report(0)
@@ -292,7 +299,7 @@ test "the report names each other layout in which a record has no more flaws, an
     for edit field in layout.fields { field.name = "at{field.start}" }
   }
 
-  var compressor = Compressor(schema, small_room(edit rng)), expected = List<Text>()
+  var compressor = small_compressor(edit rng, schema), expected = List<Text>()
   records = made_up.records(edit rng, schema, rng.below(200))
   taken = records.map(record => compressor.write(record))
   flaw_counts = records.map(record => made_up.flaw_counts(schema, record))
