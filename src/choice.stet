@@ -11,8 +11,7 @@ pub type ChoiceModel {
   clue_numbers: Tree,
   layout_numbers: Tree,
   pool: BucketPool,
-  // The current clue's place in `clues`.
-  pub readonly clue: Size = 0,
+  pub readonly clue: Clue = :last_layout,
   pub readonly last_layout: Size = 0,
 }
 
@@ -28,7 +27,7 @@ pub fn ChoiceModel.new(edit model: Model, schema: Schema, has_buckets: Bool) -> 
 }
 
 inline fn ChoiceModel.reading(self, record: [u8]) -> u64 {
-  @clues[@clue].reading(@shared_fields, record, @last_layout)
+  @clue.reading(@shared_fields, record, @last_layout)
 }
 
 pub inline fn ChoiceModel.write(self, edit writer: Writer, record: [u8], layout: Size) {
@@ -45,16 +44,14 @@ pub fn ChoiceModel.remember(edit self, layout: Size) {
   @pool.next_turn()
 }
 
-pub fn ChoiceModel.write_clue(edit self, edit writer: Writer, clue: Size) {
-  @clue_numbers.write(edit writer, clue)
+pub fn ChoiceModel.write_clue(edit self, edit writer: Writer, clue: Clue) {
+  @clue_numbers.write(edit writer, clue.number())
   @clue = clue
 }
 
 pub fn ChoiceModel.read_clue(edit self, edit reader: Reader) {
-  @clue = @clue_numbers.read(edit reader)
+  @clue = @clues[@clue_numbers.read(edit reader)]
 }
-
-pub fn ChoiceModel.current_clue(self) -> Clue { @clues[@clue] }
 
 pub fn ChoiceModel.bits_spent(self, writer: Writer) -> F64 {
   writer.bits_spent(@clue_numbers.table) + writer.bits_spent(@layout_numbers.table)

@@ -18,7 +18,7 @@ test "a type code's layout gets cheaper each time it comes, whatever the codes a
   schema = layouts.parse("record 4\ncode filler 4\n{layout_lines}")
   var choice = ChoiceModel(edit model, schema, has_buckets: true)
   var writer = Writer(model)
-  choice.write_clue(edit writer, 1)
+  choice.write_clue(edit writer, :shared_field(0))
 
   // If there's no room left when the codes begin, they may take a while to settle in.
   if rng.chance(0.5) {

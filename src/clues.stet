@@ -14,12 +14,17 @@ pub inline fn Clue.reading(self, shared_fields: [Field], record: [u8], last_layo
   }
 }
 
+// Each clue is at its own number.
 pub fn all_clues(shared_fields: [Field]) -> List<Clue> {
-  List.filled_by(1 + shared_fields.size, at => if at == 0 {
-    :last_layout
-  } else {
-    :shared_field(at - 1)
-  })
+  [Clue.last_layout] + List.filled_by(shared_fields.size, index => Clue.shared_field(index))
+}
+
+// The archive names a clue by this.
+pub inline fn Clue.number(self) -> Size {
+  match self {
+    :last_layout => 0
+    :shared_field(index) => index + 1
+  }
 }
 
 const memory_slots = 4096
@@ -59,8 +64,13 @@ inline fn Candidate.guess_and_learn(edit self, reading: u64, layout: Size) -> Bo
 // All counts are halved when the best clue's misses reach this, so that old ones fade.
 const max_misses = 64
 
-// The first candidate is the last layout. `changes` counts the times that the layout changed.
-pub type ClueFinder { candidates: List<Candidate>, changes: Int = 0, pub readonly best: Size = 0 }
+pub type ClueFinder {
+  // These are in the order of their clues' numbers.
+  candidates: List<Candidate>,
+  // The times that the layout changed.
+  changes: Int = 0,
+  pub readonly best: Clue = :last_layout,
+}
 
 pub fn ClueFinder.new(shared_fields: [Field]) -> ClueFinder {
   ClueFinder {
@@ -74,18 +84,20 @@ pub fn ClueFinder.learn(edit self, shared_fields: [Field], record: [u8], last: S
   is_change = layout != last
   @changes += Int(is_change)
   var best_missed = false
-  for at in 0..@candidates.size {
-    edit candidate = @candidates[at]
+  best_at = @best.number()
+  for at, edit candidate in @candidates {
     reading = candidate.clue.reading(shared_fields, record, last)
     missed = not candidate.guess_and_learn(reading, layout)
     candidate.misses += Int(missed)
     if is_change and (candidate.last_reading else reading) == reading { candidate.oversights += 1 }
     candidate.last_reading = reading
-    if at == @best { best_missed = missed }
+    if at == best_at { best_missed = missed }
   }
 
   if best_missed { @reconsider() }
 }
+
+inline fn ClueFinder.misses_of(self, clue: Clue) -> Int { @candidates[clue.number()].misses }
 
 // Where layouts come in runs, the last layout misses twice for each, and any field that seldom
 // changes only once. Yet such a field is the costlier clue, since its odds have to be unlearned in
@@ -94,25 +106,34 @@ pub fn ClueFinder.learn(edit self, shared_fields: [Field], record: [u8], last: S
 // That one has two faults for each change of layout, a miss and an oversight. A type code has no
 // oversights, and so at most one, however often its values are new. A field needs under 4/3 to take
 // over, and under 5/3 to stay.
-fn ClueFinder.is_telling(self, at: Size) -> Bool {
-  faults = min(@candidates[at].misses, @changes) + @candidates[at].oversights
-  3 * faults < (if at == @best { 5 } else { 4 }) * @changes
+fn ClueFinder.is_telling(self, clue: Clue) -> Bool {
+  candidate = @candidates[clue.number()]
+  faults = min(candidate.misses, @changes) + candidate.oversights
+  3 * faults < (if clue == @best { 5 } else { 4 }) * @changes
 }
 
-// A change of clue costs bits, so a field has to be clearly better to take over. One that turns
-// out no better than the last layout loses its place.
+// A change of clue costs bits, both to name it and to learn its odds, so a field has to be clearly
+// better to take over. It needs under 2/3 of the best clue's misses, or two clues that are about as
+// good would keep changing places. It also needs a few to spare, since a small count may be luck.
+fn is_clearly_fewer(misses: Int, best_misses: Int) -> Bool {
+  3 * (misses + spare_misses) < 2 * best_misses
+}
+
+const spare_misses = 2
+
+// The last layout needs no margin, so a field that turns out no better than that loses its place.
 fn ClueFinder.reconsider(edit self) {
-  if not @is_telling(@best) { @best = 0 }
-  var leader: Size = 0
-  for at, candidate in @candidates {
-    if candidate.misses < @candidates[leader].misses and @is_telling(at) { leader = at }
+  if not @is_telling(@best) { @best = :last_layout }
+  var leader = Clue.last_layout, fewest = @misses_of(:last_layout)
+  for candidate in @candidates {
+    if candidate.misses < fewest and @is_telling(candidate.clue) {
+      (leader, fewest) = (candidate.clue, candidate.misses)
+    }
   }
 
-  if leader == 0 or 3 * @candidates[leader].misses + 6 < 2 * @candidates[@best].misses {
-    @best = leader
-  }
+  if leader is :last_layout or is_clearly_fewer(fewest, @misses_of(@best)) { @best = leader }
 
-  if @candidates[@best].misses >= max_misses {
+  if @misses_of(@best) >= max_misses {
     @changes /= 2
     for edit candidate in @candidates {
       candidate.misses /= 2

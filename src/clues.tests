@@ -14,7 +14,7 @@ fn ClueFinder.study(edit self, taken: [Int], telling: Int?) -> Clue {
     last = layout
   }
 
-  @candidates[@best].clue
+  @best
 }
 
 fn shuffled(count: Int, layout_count: Int) -> List<Int> {
@@ -57,9 +57,9 @@ test "a type code is wrong only the first time it's seen, whatever the codes are
   for (code, layout) in codes { finder.learn(code_field, code, 0, layout) }
   for _ in 0..2000 {
     (code, layout) = codes[rng.below(codes.size)]
-    misses = finder.candidates[1].misses
+    misses = finder.misses_of(:shared_field(0))
     finder.learn(code_field, code, 0, layout)
-    expect finder.candidates[1].misses <= misses
+    expect finder.misses_of(:shared_field(0)) <= misses
   }
 }
 
@@ -95,7 +95,7 @@ test "a field with one value throughout is never the clue, and has no say in whi
     if rng.chance(change_odds) { record[1] = u8(rng.below(4)) }
     finder.learn(with_it, record, last, layout)
     other_finder.learn(without_it, record, last, layout)
-    expect finder.candidates[finder.best].clue != :shared_field(2)
+    expect finder.best != :shared_field(2)
     expect finder.best == other_finder.best
     last = layout
   }
@@ -111,7 +111,7 @@ test "a field that the records are sorted by isn't the clue, if each value has s
       run += 1
       for _ in 0..rng.between(2, 30) {
         finder.learn(described, [u8(branch)], last, run % layout_count)
-        expect finder.best == 0
+        expect finder.best == :last_layout
         last = run % layout_count
       }
     }
@@ -128,14 +128,14 @@ test "a type code is found in runs of any length, and loses its place if it stop
     finder.learn(shared_fields, [0; 10], taken[(at + taken.size - 1) % taken.size], layout)
   }
 
-  expect finder.best == 0
+  expect finder.best == :last_layout
 }
 
 test "a field that gives only one of the layouts away is found, and keeps its place" {
   var finder = ClueFinder(one_byte_fields(1)), last = 0
   for at, layout in shuffled(10_000, 3) {
     finder.learn(one_byte_fields(1), [u8(Int(layout == 0))], last, layout)
-    expect at < 500 or finder.best == 1
+    expect at < 500 or finder.best == :shared_field(0)
     last = layout
   }
 }

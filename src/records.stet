@@ -324,7 +324,7 @@ pub fn Compressor.report(self, archive_size: Int) -> Report {
     others.push(@counts.could_be[at].named(layout))
   }
 
-  clue: Text? = match @state.choice.current_clue() {
+  clue: Text? = match @state.choice.clue {
     :last_layout => none
     :shared_field(index) => @schema.shared_fields[index].name
   }

@@ -159,7 +159,7 @@ test "once a type code is known to give the layout away, the layout costs almost
   schema = layouts.parse(text)
   var compressor = Compressor(schema), expander = Expander(schema, compressor.version)
   expect expander.expand(compressor.compress(block), block.size) == block
-  expect compressor.state.choice.current_clue() == :shared_field(1)
+  expect compressor.state.choice.clue == :shared_field(1)
   expect compressor.state.choice.bits_spent(compressor.writer) < 2000.0 * 0.75  // It would be 4.3.
 }
 
