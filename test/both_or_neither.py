@@ -7,7 +7,8 @@ import subprocess
 import sys
 from pathlib import Path
 
-PROGRAM = os.environ["PROGRAM"]
+from program import PROGRAM, SMALL_FILES, run, write_files
+
 COLLEAGUE = 4321
 
 # This is still root, but modes and owners bind it as they do anyone else.
@@ -17,10 +18,9 @@ if os.geteuid() != 0 or not shutil.which("setpriv") or subprocess.run([*ORDINARY
     Path(os.environ["SKIP_FILE"]).write_text("this needs setpriv, and root to give files to a colleague")
     sys.exit()
 
-Path("layouts").write_text("record 4\nlayout a\nt text 4\n")
-Path("f").write_text("some records")
-COMPRESS = [PROGRAM, "compress", "layouts", "f"]
-PRINTED = subprocess.run(COMPRESS, capture_output=True, check=True)
+write_files(SMALL_FILES)
+COMPRESS = ["compress", "layouts", "f"]
+PRINTED = run(*COMPRESS)
 
 
 def make_folder(mode, owner, old_file):
@@ -42,7 +42,8 @@ def saves_both(rights, archive, report):
 
     Path("mine").write_text("yesterday")
     before = contents()
-    result = subprocess.run([*rights, *COMPRESS, "-o", archive, "--report", report], capture_output=True, timeout=60)
+    command = [*rights, PROGRAM, *COMPRESS, "-o", archive, "--report", report]
+    result = subprocess.run(command, capture_output=True, timeout=60)
     assert (result.returncode, contents()) in [(0, [PRINTED.stdout, PRINTED.stderr]), (3, before)], result
     return result.returncode == 0
 

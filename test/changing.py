@@ -4,7 +4,7 @@ import os
 import random
 import subprocess
 
-PROGRAM = os.environ["PROGRAM"]
+from program import run
 
 # These don't shrink, so the program can't get to their end until most of the archive is taken.
 RECORDS = random.Random(1).randbytes(2_000_000)
@@ -24,14 +24,14 @@ def compress_during(change, command='"$PROGRAM" compress -q layouts f', taken=1)
         archive += child.stdout.read()
         message = child.stderr.read()
 
-    expanded = subprocess.run([PROGRAM, "expand"], input=archive, capture_output=True)
+    expanded = run("expand", given=archive, check=False)
     return child.returncode, message, expanded
 
 
-def check_refused(*run):
-    code, message, expanded = compress_during(*run)
-    assert (code, expanded.returncode) == (3, 1), (run, code, message)
-    assert b"changed while being read" in message, (run, message)
+def check_refused(*case):
+    code, message, expanded = compress_during(*case)
+    assert (code, expanded.returncode) == (3, 1), (case, code, message)
+    assert b"changed while being read" in message, (case, message)
 
 
 def grow(file):

@@ -1,22 +1,18 @@
 #!/usr/bin/env python3
 """Spoils the example ledger, and checks its archive's size and what its report says."""
-import os
 import subprocess
 import sys
 
-PROGRAM = os.environ["PROGRAM"]
-EXAMPLE = os.path.join(os.path.dirname(os.path.abspath(__file__)), "..", "example")
+from program import HERE, run
 
-
-def run(*command, given=None):
-    return subprocess.run(command, input=given, capture_output=True, check=True)
+EXAMPLE = HERE.parent / "example"
 
 
 def compress(records, flaws, starts=("Flawed ", "Plain: ")):
     """Checks that the records come back. Returns the size, and the report's lines that start so."""
     ledger = b"".join(records)
-    made = run(PROGRAM, "compress", "--flaws", str(flaws), f"{EXAMPLE}/ledger.layouts", given=ledger)
-    assert run(PROGRAM, "expand", given=made.stdout).stdout == ledger
+    made = run("compress", "--flaws", str(flaws), f"{EXAMPLE}/ledger.layouts", given=ledger)
+    assert run("expand", given=made.stdout).stdout == ledger
     lines = made.stderr.decode().splitlines()
     return len(made.stdout), [line for line in lines if line.startswith(starts)]
 
@@ -37,7 +33,7 @@ def has_bad_account(record):
 ACCOUNT = "Flawed shared field account (bytes 13-18): "
 FEE = "Flawed field fee of layout payment (bytes 32-34): "
 
-ledger = run(sys.executable, f"{EXAMPLE}/make_ledger.py", "100000").stdout
+ledger = subprocess.check_output([sys.executable, f"{EXAMPLE}/make_ledger.py", "100000"])
 as_made = [ledger[at:at + 100] for at in range(0, len(ledger), 100)]
 spoiled = tally(as_made, has_bad_account)
 assert compress(as_made, 0) == (481_542, [f"Plain: {spoiled} With --flaws 1 there would be none."])

@@ -1,12 +1,11 @@
 #!/usr/bin/env python3
 """Gives the built program the largest archives that it accepts, and some that it mustn't."""
-import os
 import resource
 import struct
-import subprocess
 import zlib
 
-PROGRAM = os.environ["PROGRAM"]
+from program import run
+
 MAGIC, MAGIC_WITH_FLAWS = b"OVLD\x04", b"OVLD\x07"
 
 
@@ -35,17 +34,13 @@ def layouts(size, count, fields=()):
     ]
 
 
-def run(*arguments, given):
-    return subprocess.run([PROGRAM, *arguments], input=given, capture_output=True, timeout=120)
-
-
 def peak_mb():
     """This is the most that any run so far has taken, so the small runs come first."""
     return resource.getrusage(resource.RUSAGE_CHILDREN).ru_maxrss // 1024
 
 
 def check_refused(archive, message):
-    result = run("expand", given=archive)
+    result = run("expand", given=archive, check=False)
     assert (result.returncode, result.stdout) == (1, b"") and message in result.stderr, result
 
 

@@ -1,13 +1,10 @@
 #!/usr/bin/env python3
 """Runs long made-up files through the built program, with its models at their real size."""
 import datetime
-import os
 import random
-import subprocess
 import zlib
 
-PROGRAM = os.environ["PROGRAM"]
-HERE = os.path.dirname(os.path.abspath(__file__))
+from program import HERE, run
 
 DATE_PATTERNS = {
     "YYYYMMDD": "%Y%m%d", "CYYMMDD": "1%y%m%d", "YYMMDD": "%y%m%d",
@@ -49,14 +46,10 @@ def describe(layouts):
     return "\n".join(lines)
 
 
-def run(*arguments, given=None):
-    return subprocess.run([PROGRAM, *arguments], input=given, stdout=subprocess.PIPE, check=True).stdout
-
-
 def compress(layouts, records, flaws=0):
     with open("layouts", "w") as file:
         file.write(describe(layouts))
-    return run("compress", "-q", "--flaws", str(flaws), "layouts", given=records)
+    return run("compress", "-q", "--flaws", str(flaws), "layouts", given=records).stdout
 
 
 def random_layouts(rng):
@@ -88,13 +81,13 @@ for seed in range(6):
     rng = random.Random(seed)
     layouts = random_layouts(rng)
     records = random_records(rng, layouts, 8 * MAX_SLOTS)
-    assert run("expand", given=compress(layouts, records)) == records, f"seed {seed}"
+    assert run("expand", given=compress(layouts, records)).stdout == records, f"seed {seed}"
 
     # This many spoiled bytes fill and replace the fields' recent flawed values too.
     spoiled = bytearray(records)
     for _ in range(len(spoiled) // 100):
         spoiled[rng.randrange(len(spoiled))] = rng.choice(b"\x01\x0F\xAB")
-    assert run("expand", given=compress(layouts, spoiled, [1, 3, 32760][seed % 3])) == spoiled, f"seed {seed}"
+    assert run("expand", given=compress(layouts, spoiled, [1, 3, 32760][seed % 3])).stdout == spoiled, f"seed {seed}"
 
 # Both sides would agree on a changed rule for replacing values, but old archives wouldn't expand.
 # Version 1 wrote this one from `replacing_records`, by `compress(REPLACING, …)`.
@@ -112,7 +105,7 @@ def replacing_records():
         ])
 
 
-assert run("expand", f"{HERE}/version1_replacing.ovld") == b"".join(replacing_records())
+assert run("expand", f"{HERE}/version1_replacing.ovld").stdout == b"".join(replacing_records())
 
 # The same goes for the odds that code a layout. These records have more type codes than there's
 # room for, and then go back to the first ones. Each version wrote its archive with the layouts
@@ -124,7 +117,7 @@ def coded_records():
 
 
 for version in [1, 2]:
-    assert run("expand", f"{HERE}/version{version}_codes.ovld") == b"".join(coded_records())
+    assert run("expand", f"{HERE}/version{version}_codes.ovld").stdout == b"".join(coded_records())
 
 
 # Version 2 stored a number with a sign like { or J as text or plain bytes. Each version wrote its
@@ -137,13 +130,13 @@ def signed_records():
 
 
 for version in [2, 4]:
-    assert run("expand", f"{HERE}/version{version}_signs.ovld") == b"".join(signed_records())
+    assert run("expand", f"{HERE}/version{version}_signs.ovld").stdout == b"".join(signed_records())
 
 # Without --flaws, that's still the very archive that's written.
 with open("layouts", "w") as file:
     file.write("record 7 ascii\nk text 1\nlayout a\nn zoned 5\nlayout b\nt text 6")
 with open(f"{HERE}/version4_signs.ovld", "rb") as file:
-    assert run("compress", "-q", "layouts", given=b"".join(signed_records())) == file.read()
+    assert run("compress", "-q", "layouts", given=b"".join(signed_records())).stdout == file.read()
 
 
 # These have more flawed values than there's room for, and go back to old ones. Version 7 wrote
@@ -160,7 +153,7 @@ def flawed_records():
 
 
 for spare in [1, 400]:
-    assert run("expand", f"{HERE}/version7_flaws_{spare}.ovld") == b"".join(flawed_records())
+    assert run("expand", f"{HERE}/version7_flaws_{spare}.ovld").stdout == b"".join(flawed_records())
 
 
 def size_with_signs(last_bytes):
@@ -171,8 +164,8 @@ def size_with_signs(last_bytes):
     )
     with open("layouts", "w") as file:
         file.write("record 40 ascii\ntype text 1\nlayout pay\namount zoned 9")
-    archive = run("compress", "-q", "layouts", given=records)
-    assert run("expand", given=archive) == records
+    archive = run("compress", "-q", "layouts", given=records).stdout
+    assert run("expand", given=archive).stdout == records
     return len(archive)
 
 

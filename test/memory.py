@@ -9,7 +9,7 @@ import subprocess
 import sys
 import time
 
-PROGRAM = os.environ["PROGRAM"]
+from program import PROGRAM
 
 # Every kind of field, a clue, a layout that's priced against another, and records that fit neither.
 # With --flaws, those keep bringing new flawed values.

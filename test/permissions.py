@@ -5,27 +5,27 @@ import os
 import random
 import stat
 import struct
-import subprocess
 import sys
-from pathlib import Path
+
+from program import SMALL_FILES, shell, write_files
 
 
-def run(command, umask=0o022):
-    subprocess.run(command, shell=True, umask=umask, check=True, timeout=60)
+def check_succeeds(line, umask=0o022):
+    result = shell(line, umask=umask)
+    assert result.returncode == 0, result
 
 
 def mode_of(name):
     return stat.S_IMODE(os.stat(name).st_mode)
 
 
-Path("layouts").write_text("record 4\nlayout a\nt text 4\n")
-Path("f").write_text("some records")
+write_files(SMALL_FILES)
 
 os.chmod("f", 0o600)
-run('"$PROGRAM" compress -q layouts f -o a')
+check_succeeds('"$PROGRAM" compress -q layouts f -o a')
 assert mode_of("a") == 0o600, oct(mode_of("a"))
 
-run('"$PROGRAM" expand a -o back')
+check_succeeds('"$PROGRAM" expand a -o back')
 assert mode_of("back") == 0o600, oct(mode_of("back"))
 
 # Each way to give a command its input, and whether that's then a regular file.
@@ -54,7 +54,7 @@ for (way, is_regular), (name, command), _ in itertools.product(WAYS.items(), COM
     umask = rng.choice([0, 0o022, 0o077, 0o777])
     case = (line, oct(mode), oct(umask))
 
-    run(line, umask)
+    check_succeeds(line, umask)
     made = (mode_of("out"), os.stat("out").st_gid)
     assert made == ((0o600 | mode & 0o066, group) if is_regular else (0o600, os.getegid())), (case, made)
     assert os.stat("out").st_uid == os.geteuid(), case
@@ -63,16 +63,16 @@ for (way, is_regular), (name, command), _ in itertools.product(WAYS.items(), COM
     kept = (rng.randrange(0o1000) | 0o600, rng.choice(GROUPS))
     os.chown("out", -1, kept[1])
     os.chmod("out", kept[0])
-    run(line, umask)
+    check_succeeds(line, umask)
     assert (mode_of("out"), os.stat("out").st_gid) == kept, case
     os.remove("out")
 
-run('"$PROGRAM" compress -q layouts -o from_device < /dev/null')
+check_succeeds('"$PROGRAM" compress -q layouts -o from_device < /dev/null')
 assert mode_of("from_device") == 0o600
 
 # What couldn't be an output still can't.
 for output in ["new/", "missing/out", "/dev/overlaid-test"]:
-    result = subprocess.run(f'"$PROGRAM" expand a -o {output}', shell=True, capture_output=True)
+    result = shell(f'"$PROGRAM" expand a -o {output}')
     assert result.returncode == 3 and not os.path.exists(output), result
 
 ACL = "system.posix_acl_access"
@@ -96,17 +96,17 @@ os.chmod("f", 0o640)
 for number, command in enumerate(COMPRESS):
     # The second time, the file is already there.
     for _ in range(2):
-        run(f"{command} folder/out{number} f")
+        check_succeeds(f"{command} folder/out{number} f")
         assert mode_of(f"folder/out{number}") == 0o640 and ACL not in os.listxattr(f"folder/out{number}")
 
 # This file's mode is 0640 too, or 0440, but its group may not read it.
 for owner, command in itertools.product([6, 4], COMPRESS):
     os.setxattr("f", ACL, acl_for_reader(2222, owner))
-    run(f"{command} out f")
+    check_succeeds(f"{command} out f")
     assert os.getxattr("out", ACL) == acl_for_reader(2222)
 
     # A file that's already there keeps its own list.
     os.setxattr("out", ACL, acl_for_reader(3333))
-    run(f"{command} out f")
+    check_succeeds(f"{command} out f")
     assert os.getxattr("out", ACL) == acl_for_reader(3333)
     os.remove("out")

@@ -2,10 +2,9 @@
 """Tries the built program's --report on odd names, on streams and with files that fail."""
 import os
 import random
-import subprocess
 from pathlib import Path
 
-PROGRAM = os.environ["PROGRAM"]
+from program import run, shell
 
 
 def check_names(names):
@@ -13,9 +12,9 @@ def check_names(names):
     fields = "".join(f"{name} zoned 1\n" for name in names)
     Path("layouts").write_bytes(f"record {len(names)} ascii\nlayout a\n{fields}".encode())
     Path("f").write_bytes(b"?" * len(names))
-    command = [PROGRAM, "compress", "--flaws", "32760", "layouts", "f"]
-    printed = subprocess.run(command, capture_output=True, check=True)
-    kept = subprocess.run([*command, "--report", "night"], capture_output=True, check=True)
+    command = ["compress", "--flaws", "32760", "layouts", "f"]
+    printed = run(*command)
+    kept = run(*command, "--report", "night")
     assert printed.stderr.count(b"\nFlawed field ") == len(names)
     assert (kept.stdout, kept.stderr) == (printed.stdout, b"")
     for lines in zip(Path("night").read_bytes().split(b"\n"), printed.stderr.split(b"\n"), strict=True):
@@ -35,11 +34,7 @@ rng = random.Random(1)
 PIECES = ["\x1b[", "\x1b[", "\x1b", "m", "m", "31", *"0;:?[K\\é", '{"', "\x9b"]
 check_names(["".join(rng.choices(PIECES, k=rng.randint(1, 8))) for _ in range(5000)])
 
-
-def run(options):
-    command = f'"$PROGRAM" compress --flaws 1 layouts f {options}'
-    return subprocess.run(command, shell=True, capture_output=True, timeout=60)
-
+COMPRESS = '"$PROGRAM" compress --flaws 1 layouts f'
 
 # A stream gets the same text, and a link stays a link.
 check_names(["x"])
@@ -48,14 +43,14 @@ os.symlink("night", "link")
 os.symlink("/dev/stderr", "errors")
 for report in ["link", "/dev/stdout > night", "/dev/fd/3 3> night", "errors 2> night", "night 2>> night"]:
     Path("night").write_text("yesterday" * 1000)
-    assert run(f"-o archive --report {report}").returncode == 0, report
+    assert shell(f"{COMPRESS} -o archive --report {report}").returncode == 0, report
     assert Path("night").read_bytes() == REPORT and os.path.islink("link"), report
 
-assert run("-o archive --report /dev/stdout").stdout == REPORT
+assert shell(f"{COMPRESS} -o archive --report /dev/stdout").stdout == REPORT
 
 # A name may be as long as the disk allows, and needn't be UTF-8. The second time, the file is there.
 for name in [b"n" * 255, "é".encode() * 127, b"\xff\xfe" * 127, "\U0010fe41".encode()] * 2:
-    subprocess.run([PROGRAM, "compress", "--flaws", "1", "layouts", "f", "-o", "archive", "--report", name], check=True)
+    run("compress", "--flaws", "1", "layouts", "f", "-o", "archive", "--report", name)
     assert Path(os.fsdecode(name)).read_bytes() == REPORT, name
 
 # Where either can't be written, the other stays as it was, and no draft is left.
@@ -68,7 +63,7 @@ for options, message in [
     for name in ["archive", "night"]:
         Path(name).write_text("yesterday")
     before = sorted(os.listdir())
-    result = run(options)
+    result = shell(f"{COMPRESS} {options}")
     assert result.returncode == 3 and message in result.stderr, result
     assert Path("archive").read_text() == Path("night").read_text() == "yesterday", options
     assert sorted(os.listdir()) == before, options

@@ -2,22 +2,13 @@
 """Sends the built program's output to the files that it reads, and its report to its archive."""
 import itertools
 import os
-import subprocess
 from pathlib import Path
 
+from program import SMALL_FILES, run, shell, write_files
 
-def run(command):
-    return subprocess.run(
-        f'"$PROGRAM" {command}', shell=True, stdin=subprocess.DEVNULL, capture_output=True, timeout=60
-    )
-
-
-FILES = {"layouts": b"record 4\nlayout a\nt text 4\n", "f": b"some records"}
-
-
-def restore_files():
-    for name, contents in FILES.items():
-        Path(name).write_bytes(contents)
+write_files(SMALL_FILES)
+PRINTED = run("compress", "layouts", "f")
+FILES = {**SMALL_FILES, "a": PRINTED.stdout}
 
 
 def changed_files():
@@ -27,21 +18,18 @@ def changed_files():
 
 def check_refused(command, emptied=None):
     """`emptied` is a file that the shell empties before the program starts."""
-    restore_files()
-    result = run(command)
+    write_files(FILES)
+    result = shell(f'"$PROGRAM" {command}')
     assert (result.returncode, changed_files()) == (2, {emptied: b""} if emptied else {}), command
     assert b"would replace a file that's being read" in result.stderr, command
 
-
-restore_files()
-FILES["a"] = run("compress layouts f").stdout
 
 check_refused("compress layouts -o f < f")
 check_refused("compress layouts f >> f")
 check_refused("compress layouts f >> layouts")
 check_refused("expand a >> a")
 
-restore_files()
+write_files(FILES)
 for name in FILES:
     os.symlink(name, f"{name}.symlink")
     os.link(name, f"{name}.link")
@@ -63,16 +51,16 @@ for (read, name, output), write in itertools.product(READS, WRITES):
         check_refused(f"{read} {write.format(alias)}", name if write == "> {}" else None)
 
     # Any other file may be written in the same way.
-    restore_files()
+    write_files(FILES)
     Path("other").write_bytes(b"")
     command = f"{read} {write.format('other')}"
-    assert (run(command).returncode, changed_files()) == (0, {}), command
+    assert (shell(f'"$PROGRAM" {command}').returncode, changed_files()) == (0, {}), command
     assert Path("other").read_bytes() == FILES[output], command
 
 # Nor does a report or a message go to an input, not even the one that refuses the run.
 for (read, name, _), write in itertools.product(READS, ["-o other 2>> {}", ">> {} 2>&1"]):
     command = f"{read} {write.format(name)}"
-    assert (run(command).returncode, changed_files()) == (2, {}), command
+    assert (shell(f'"$PROGRAM" {command}').returncode, changed_files()) == (2, {}), command
 
 # A device isn't a file to protect, and nor is a standard stream that the run doesn't use.
 for command in [
@@ -83,14 +71,14 @@ for command in [
     "compress layouts f -o other >> f",
     "compress layouts f -o other <&- >&- 2>&-",
 ]:
-    assert (run(command).returncode, changed_files()) == (0, {}), command
+    assert (shell(f'"$PROGRAM" {command}').returncode, changed_files()) == (0, {}), command
 
 # But a pipe that's named as both would wait for itself.
 os.mkfifo("pipe")
 check_refused("compress layouts pipe -o pipe")
 
 # A report's file is guarded as the output is, and may be given in the same ways.
-REPORT = run("compress layouts f").stderr
+REPORT = PRINTED.stderr
 REPORTS = ["--report {}", "--report /dev/stdout >> {}", "--report /dev/fd/4 4>> {}"]
 
 for (read, name, output), report in itertools.product(READS, REPORTS):
@@ -101,13 +89,13 @@ for (read, name, output), report in itertools.product(READS, REPORTS):
 
     Path("night").write_bytes(b"")
     command = f"{read} -o other {report.format('night')}"
-    assert (run(command).returncode, changed_files()) == (0, {}), command
+    assert (shell(f'"$PROGRAM" {command}').returncode, changed_files()) == (0, {}), command
     assert (Path("other").read_bytes(), Path("night").read_bytes()) == (FILES["a"], REPORT), command
 
 
 def check_not_shared(options):
     before = sorted(os.listdir())
-    result = run(f"compress layouts f {options}")
+    result = shell(f'"$PROGRAM" compress layouts f {options}')
     assert (result.returncode, result.stdout, changed_files()) == (2, b"", {}), (options, result)
     assert b"can't go to the same file" in result.stderr and sorted(os.listdir()) == before, options
 
@@ -133,12 +121,12 @@ for options in [
     "--report /dev/null > /dev/null",
     "--report /dev/stderr > /dev/null 2>&1",
 ]:
-    assert run(f"compress layouts f {options}").returncode == 0, options
+    assert shell(f'"$PROGRAM" compress layouts f {options}').returncode == 0, options
 
 # Nor does a report on standard error go into the archive.
 for options in ["> out 2>&1", "> out 2> out", "-o /dev/stdout > out 2>&1", "2>&1"]:
     Path("out").write_bytes(b"")
-    result = run(f"compress layouts f {options}")
+    result = shell(f'"$PROGRAM" compress layouts f {options}')
     written = Path("out").read_bytes() + result.stdout
     assert result.returncode == 2 and written.startswith(b"overlaid: "), (options, result, written)
     assert written.count(b"\n") == 1 and all(hint in written for hint in [b"-o", b"-q", b"--report"]), written

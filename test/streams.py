@@ -8,10 +8,11 @@ import subprocess
 import tty
 from pathlib import Path
 
-Path("layouts").write_text("record 4\nlayout a\nt text 4\n")
-Path("f").write_text("some records")
+from program import SMALL_FILES, run, shell, write_files
+
+write_files(SMALL_FILES)
 COMPRESS = '"$PROGRAM" compress layouts f'
-ARCHIVE = subprocess.run(f"{COMPRESS} -q", shell=True, capture_output=True, check=True).stdout
+ARCHIVE = run("compress", "layouts", "f", "-q").stdout
 
 
 # Each of these makes a place, and returns a descriptor that writes to it and one that reads it.
@@ -40,7 +41,7 @@ def terminal():
     return writer, reader
 
 
-def run(make_place, options):
+def run_into(make_place, options):
     """Runs with the place as descriptor 3. Returns the exit code, and all that the place got."""
     writer, reader = make_place()
     Path("other").write_bytes(b"")
@@ -82,7 +83,7 @@ for make_place, to_archive, to_errors in PLACES:
         if archive == "-o /dev/stderr" and errors not in to_errors:
             continue
         case = (make_place.__name__, f"{report} {archive} {errors}")
-        code, got = run(make_place, case[1])
+        code, got = run_into(make_place, case[1])
 
         # A run that succeeds has put nothing but the archive there. One that's refused has put none.
         assert got == ARCHIVE if code == 0 else code == 2 and b"OVLD" not in got, (case, code, got)
@@ -92,7 +93,7 @@ for make_place, to_archive, to_errors in PLACES:
 
 # A file that -o names is replaced, so nothing that's printed to the old one can get into it.
 for options in ["-o out 2> out", "-o out >> out 2>&1", "-o out > other 2>&1"]:
-    assert run(file, options)[0] == 0 and Path("out").read_bytes() == ARCHIVE, options
+    assert run_into(file, options)[0] == 0 and Path("out").read_bytes() == ARCHIVE, options
 
 # Nothing is spoiled where nothing is kept, and a run that fails for another reason says so.
 for options, code in [
@@ -103,6 +104,6 @@ for options, code in [
     ("> /dev/full 2>&1", 3),
     (">&- 2>&-", 3),
 ]:
-    assert run(file, options)[0] == code, options
+    assert run_into(file, options)[0] == code, options
 
-assert subprocess.run('"$PROGRAM" compress layouts missing > out 2>&1', shell=True).returncode == 3
+assert shell('"$PROGRAM" compress layouts missing > out 2>&1').returncode == 3
