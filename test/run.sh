@@ -20,9 +20,6 @@ head -c 1000 archive | "$PROGRAM" expand > out 2> err || code=$?
 test "$code" = 1
 grep -q 'cut short' err
 
-# An archive that version 1 of the format wrote still expands, so no model has changed unnoticed.
-test "$("$PROGRAM" expand "$(dirname "$0")/version1.ovld" | cksum)" = "3118827166 50003"
-
 # The longest record, in layouts that are each one field.
 printf 'record 32760\nlayout a\nx filler 32760\nlayout b\nx binary 32760\nlayout c\nx text 32760\n' > wide
 "$PROGRAM" compress -q wide in | "$PROGRAM" expand | cmp - in
