@@ -116,17 +116,3 @@ for output, report in itertools.product(NEW, NEW):
 check_not_shared("--report /dev/stdout")
 check_not_shared("-o /dev/stderr --report /dev/fd/2")
 check_not_shared("-o pipe --report pipe")
-for options in [
-    "-o /dev/null --report /dev/null",
-    "--report /dev/null > /dev/null",
-    "--report /dev/stderr > /dev/null 2>&1",
-]:
-    assert shell(f'"$PROGRAM" compress layouts f {options}').returncode == 0, options
-
-# Nor does a report on standard error go into the archive.
-for options in ["> out 2>&1", "> out 2> out", "-o /dev/stdout > out 2>&1", "2>&1"]:
-    Path("out").write_bytes(b"")
-    result = shell(f'"$PROGRAM" compress layouts f {options}')
-    written = Path("out").read_bytes() + result.stdout
-    assert result.returncode == 2 and written.startswith(b"overlaid: "), (options, result, written)
-    assert written.count(b"\n") == 1 and all(hint in written for hint in [b"-o", b"-q", b"--report"]), written

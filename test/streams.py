@@ -85,11 +85,12 @@ for make_place, to_archive, to_errors in PLACES:
         case = (make_place.__name__, f"{report} {archive} {errors}")
         code, got = run_into(make_place, case[1])
 
-        # A run that succeeds has put nothing but the archive there. One that's refused has put none.
-        assert got == ARCHIVE if code == 0 else code == 2 and b"OVLD" not in got, (case, code, got)
-
-        # It's only refused if there would be a report to get in the way.
-        assert code == 0 or (report == "" and errors in to_errors), (case, got)
+        # It's refused just when a report would get in the way, and then only the message arrives.
+        if report == "" and errors in to_errors:
+            assert code == 2 and got.startswith(b"overlaid: ") and b"OVLD" not in got, (case, code, got)
+            assert got.count(b"\n") == 1 and all(hint in got for hint in [b"-o", b"-q", b"--report"]), got
+        else:
+            assert (code, got) == (0, ARCHIVE), (case, code, got)
 
 # A file that -o names is replaced, so nothing that's printed to the old one can get into it.
 for options in ["-o out 2> out", "-o out >> out 2>&1", "-o out > other 2>&1"]:
@@ -101,6 +102,9 @@ for options, code in [
     ("> /dev/zero 2>&1", 0),
     ("-o /dev/null 2> /dev/null", 0),
     ("-o /dev/stdout > /dev/null 2>&1", 0),
+    ("-o /dev/null --report /dev/null", 0),
+    ("--report /dev/null > /dev/null", 0),
+    ("--report /dev/stderr > /dev/null 2>&1", 0),
     ("> /dev/full 2>&1", 3),
     (">&- 2>&-", 3),
 ]:
