@@ -158,12 +158,7 @@ simd fn write_fields(
   require counted.flawed.size == run.size
 
   claim writer.carries_on_from(old writer)
-
-  // The record is counted for just those fields that are flawed in it.
-  claim every at, field in old run {
-    counted.flawed[at].records
-      == (old counted).flawed[at].records + Int(field.finds_flaw_in(record))
-  }
+  claim has_counted_flaws(counted, old counted, old run, record)
 
   counted.records += 1
   var coding = Coding {}
@@ -285,6 +280,8 @@ fn Compressor.write_plain(edit self, record: [u8]) {
 }
 
 simd fn Compressor.write_shared(edit self, record: [u8]) {
+  claim has_counted_flaws(@counts.shared, old @counts.shared, old @state.shared_fields, record)
+
   if @finder.best == @state.choice.clue {
     @writer.put(@state.openings, 0, Int(Opening.laid_out))
   } else {
@@ -303,6 +300,13 @@ simd fn Compressor.write_shared(edit self, record: [u8]) {
 }
 
 simd fn Compressor.write_layout(edit self, record: [u8], layout: Size) {
+  claim has_counted_flaws(
+    @counts.layouts[layout],
+    (old @counts).layouts[layout],
+    (old @state).layouts[layout],
+    record,
+  )
+
   @state.choice.write(edit @writer, record, layout)
   write_fields(
     edit @state.layouts[layout],

@@ -1,7 +1,20 @@
-// What a layout costs, for the claims that the cheapest is taken. This prices every field, on a
-// copy of the writer, so it relies on no stopping early and no undoing.
+// The terms that the claims on writing a record use.
 part of records
 
+// Whether the record has been counted for just those fields of the run that are flawed in it.
+spec fn has_counted_flaws(
+  after: SectionCounts,
+  before: SectionCounts,
+  run: [FieldCoder],
+  record: [u8],
+) -> Bool {
+  after.flawed.size == run.size and before.flawed.size == run.size and every at, field in run {
+    after.flawed[at].records == before.flawed[at].records + Int(field.finds_flaw_in(record))
+  }
+}
+
+// The rest say what a layout costs, for the claims that the cheapest is taken. They price every
+// field, on a copy of the writer, so they rely on no stopping early and no undoing.
 spec fn Compressor.should_take(self, layout: Size, record: [u8]) -> Bool {
   may_take(@schema, layout, record, @max_flaws)
     and (every other in @shortlist.layouts { may_take(@schema, other, record, @max_flaws) })
