@@ -27,19 +27,29 @@ None.
 - A field with more than a few thousand values may not be found as the clue.
 
 ### The archive and the report
-- `compress` writes version 4 of the format, or 7 if `--flaws` is above 0, even for a file that has none. `expand` reads versions 1, 2, 4 and 7.
+- `compress` writes version 4 of the format, or 7 if `--flaws` is above 0, even for a file that has none. `expand` reads versions 1, 2, 4 and 7, and builds from before `--flaws` refuse 7.
 - Bytes after the last whole record are stored as plain bytes, and the report asks whether the record size is right.
 - Plain bytes take 8 bits each, so a file with the wrong layouts doesn't shrink. The report counts no flaws in them.
-- A field remembers up to 4,096 recent flawed values, or 32 KB of them, and fewer if the layouts have over 256 fields. One that it has forgotten is spelled again.
+- A field remembers up to 4,096 recent flawed values, or 32 KB of them, and fewer if the layouts have over 256 fields, though always at least one. One that it has forgotten is spelled again.
 - If `expand` is writing to standard output when it meets damage, the blocks before the damage have already been written, and they're right.
 
-### Files
+### Files that clash or change
+- `f > f` is refused with 2 as any other output to an input is, though the shell has already emptied f.
+- If standard error goes to an input, the run exits with 2 and prints nothing. A mistake in the command line itself is still printed there.
 - `-o` won't name even a pipe or a device that the command line gives as an input.
 - `compress` won't write an archive to a terminal, unless `-o` names that.
-- Only the file of records that was opened is watched for changes. If another file takes its name during a run, the archive is of the first one.
-- A new `-o` or `--report` file belongs to whoever ran the command, even root. The input's owner gets only what its group or everyone else does.
-- A new `-o` or `--report` file takes its input's access list, or has none, whatever its folder would hand down.
-- `--report` may name a pipe, a device, /dev/stdout or /dev/stderr, as `-o` may. The report is then added to whatever that has already had, just before an `-o` archive takes its name.
-- On a disk that ignores case, new `-o` and `--report` files whose names differ only in case are found to be one after the archive is saved. The run exits with 2, and the archive stays.
+- When a report on standard error is refused because the archive goes there too, the message goes to that file. Two pipes that other programs join later can't be seen to clash.
 - `-o a 2> a` isn't refused. The archive replaces the file that standard error goes to, so it's sound, and the report is lost.
 - The system's other devices that keep nothing, such as /dev/zero, count as /dev/null.
+- On a disk that ignores case, new `-o` and `--report` files whose names differ only in case are found to be one after the archive is saved. The run exits with 2, and the archive stays.
+- If the records change during a run whose archive goes to standard output, `expand` refuses that archive. A change that keeps both the size and the time is missed, and a pipe isn't checked.
+- Only the file of records that was opened is watched for changes. If another file takes its name during a run, the archive is of the first one.
+- Redirected files are found through /dev/stdin, /dev/stdout and /dev/stderr, so on Linux these guards need /proc.
+
+### Saving and permissions
+- `--report` may name a pipe, a device, /dev/stdout or /dev/stderr, as `-o` may. The report is then added to whatever that has already had, just before an `-o` archive takes its name.
+- If a report could be written but couldn't take its name, the run exits with 3 at the start. On Linux that's found for someone else's file in a sticky folder, a file that's mounted by itself, and a file or a folder that's append-only.
+- A new `-o` or `--report` file's mode doesn't depend on the umask. It's 0600 if the file can't take its input's group, or if the input isn't a regular file. A file that the shell makes for `>` gets the shell's mode.
+- A new `-o` or `--report` file belongs to whoever ran the command, even root. The input's owner gets only what its group or everyone else does.
+- A new `-o` or `--report` file takes its input's access list, or has none, whatever its folder would hand down.
+- Only root can replace an `-o` or `--report` file that's read-only.
